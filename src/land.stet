@@ -1,0 +1,45 @@
+// The map: its squares, its clearings, and where a gust takes a seed.
+import ./weather { Card }
+
+pub const width = 7
+
+pub type Coordinate = Int where 0 <= it < width
+
+// x runs east and y runs south.
+pub data Square { x: Coordinate, y: Coordinate }
+
+// All four trees stand here, so whoever follows a burst lands where it lands.
+pub const grove = Square { x: 3, y: 3 }
+
+// The richest clearings take more than one gust to reach, which makes a dry card worth knowing.
+pub table Clearing | letter: u8 | title: Str | worth: Size {
+  anthill          | 'a'        | "Anthill"  | 10
+  burn             | 'b'        | "Burn"     | 12
+  camp             | 'c'        | "Camp"     | 4
+  delta            | 'd'        | "Delta"    | 6
+  estuary          | 'e'        | "Estuary"  | 8
+  ford             | 'f'        | "Ford"     | 6
+}
+
+const layout = [
+  "..aa.bb",
+  ".aa.bbb",
+  "...c.b.",
+  "dd...ee",
+  "d....e.",
+  "..ff...",
+  ".ff....",
+]
+
+// Returns none for a square of forest.
+pub fn Square.clearing(self) -> Clearing? {
+  Clearing.all.first_where(clearing => clearing.letter == layout[@y][@x])
+}
+
+// Returns none if the gust blows a seed off the map.
+pub fn Square.blown_by(self, card: Card) -> Square? {
+  Square {
+    x: try Coordinate.of(@x + card.toward.dx * card.strength),
+    y: try Coordinate.of(@y + card.toward.dy * card.strength),
+  }
+}

@@ -1,0 +1,36 @@
+const dry_north = Card { toward: :north, strength: 2, rains: false }
+const wet_east = Card { toward: :east, strength: 2, rains: true }
+
+test "seeds drift until it rains, and then stay down" {
+  var crop = Crop.new()
+  expect crop.burst(:you, 0, :large)
+  crop.blow(dry_north)
+  expect crop.census() == Census { in_pods: 155, in_air: 5, on_ground: 0, off_map: 0 }
+  expect crop.seeds_in(:burn, :you) == 0
+
+  expect crop.burst(:randu, 0, :small)
+  for card in [wet_east, dry_north, wet_east] {
+    crop.blow(card)
+    expect crop.census() == Census { in_pods: 153, in_air: 0, on_ground: 7, off_map: 0 }
+    expect crop.seeds_in(:burn, :you) == 5 and crop.seeds_in(:estuary, :randu) == 2
+    expect crop.seeds_in(:burn, :randu) == 0 and crop.seeds_in(:estuary, :you) == 0
+  }
+}
+
+test "seeds that leave the map don't blow back" {
+  var crop = Crop.new()
+  expect crop.burst(:you, 0, :medium)
+  for card in [dry_north, dry_north, Card { toward: :south, strength: 2, rains: true }] {
+    crop.blow(card)
+  }
+
+  expect crop.census() == Census { in_pods: 157, in_air: 0, on_ground: 0, off_map: 3 }
+}
+
+test "a pod bursts only once" {
+  var crop = Crop.new()
+  expect crop.burst(:ceiba, 1, :medium)
+  expect not crop.burst(:ceiba, 1, :medium)
+  expect crop.ripe_pods(:ceiba, 1) == [:small, :large]
+  expect crop.ripe_pods(:ceiba, 2) == [:small, :medium, :large]
+}
