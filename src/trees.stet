@@ -8,3 +8,6 @@ pub table Tree | title: Str {
   randu        | "Randu"
   onyina       | "Onyina"
 }
+
+// The order that turns go round in.
+pub const in_order: [Tree; count] = [:you, :ceiba, :randu, :onyina]
