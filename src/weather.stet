@@ -40,9 +40,10 @@ pub const deck: List<Card> = every_card()
 // Sunday always rains, so that every seed is down when the week is scored.
 pub fn can_come(card: Card, day: Day) -> Bool { card.rains or day != sunday }
 
-// One week's cards, and the day whose card each tree gets to see.
-pub data Week { cards: [Card; days_per_week], seen_days: [Day; trees.count] }
-  where cards[sunday].rains
+// For each tree, the day whose card it gets to see.
+pub type SeenDays = [Day; trees.count]
+
+pub data Week { cards: [Card; days_per_week], seen_days: SeenDays } where cards[sunday].rains
 
 pub fn Week.card_seen_by(self, tree: Tree) -> Card { @cards[@seen_days[Int(tree)]] }
 

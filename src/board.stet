@@ -1,0 +1,88 @@
+// All that's public in a game: the seeds, the moves, the weather so far and the scores. It holds
+// no card that's still to come, so it's safe to give to a rival or to the screen.
+import ./scoring
+import ./seeds { Crop, PodSize, WeekNumber }
+import ./trees { Tree }
+import ./weather { Card, Day, SeenDays }
+
+pub type Move = hold | burst(PodSize)
+pub data Turn { day: Day, tree: Tree, move: Move }
+
+// What has to happen next.
+pub type Stage = turn(Tree) | gust | next_week | game_over
+
+pub type NoSuchPod { pub size: PodSize }
+
+pub type Board {
+  pub readonly crop: Crop = Crop.new(),
+  pub readonly scores: [Int; trees.count] = [0; trees.count],
+  pub readonly week: WeekNumber = 0,
+
+  // These start again each week.
+  pub readonly seen_days: SeenDays,
+  pub readonly day: Day = 0,
+  pub readonly turns: List<Turn> = [],
+  pub readonly past_cards: List<Card> = [],
+}
+
+pub fn Board.new(seen_days: SeenDays) -> Board { Board { seen_days } }
+
+pub fn Board.day_seen_by(self, tree: Tree) -> Day { @seen_days[Int(tree)] }
+
+pub fn Board.tree_that_saw(self, day: Day) -> Tree? {
+  Tree.all.first_where(tree => @day_seen_by(tree) == day)
+}
+
+pub fn Board.ripe_pods(self, tree: Tree) -> List<PodSize> { @crop.ripe_pods(tree, @week) }
+
+pub fn Board.score(self, tree: Tree) -> Int { @scores[Int(tree)] }
+
+pub fn Board.winners(self) -> List<Tree> {
+  Tree.all.filter(tree => @scores.all(score => score <= @score(tree)))
+}
+
+// The tree that has seen today's card goes first, so that the others can read its move before
+// they make theirs. On other days the lead goes round with the calendar.
+fn Board.first_today(self) -> Tree {
+  @tree_that_saw(@day) else trees.in_order[(@week * weather.days_per_week + @day) % trees.count]
+}
+
+pub fn Board.stage(self) -> Stage {
+  if @past_cards.size == weather.days_per_week {
+    return if @week == seeds.weeks_per_season - 1 { :game_over } else { :next_week }
+  }
+
+  moved = @turns.count(turn => turn.day == @day)
+  if moved == trees.count { return :gust }
+  :turn(trees.in_order[(Int(@first_today()) + moved) % trees.count])
+}
+
+// Makes a move for the tree whose turn it is.
+pub fn Board.play(edit self, move: Move) {
+  require @stage() is :turn(_)
+  claim if fails or move == :hold { @crop == old @crop }
+  claim if fails { self == old self }
+
+  :turn(tree) = @stage() else panic("it's a tree's turn")
+  if move is :burst(size) and not @crop.burst(tree, @week, size) { fail NoSuchPod { size } }
+  @turns.push(Turn { day: @day, tree, move })
+}
+
+// Turns over today's card and lets it blow. After Sunday's, the week is scored.
+pub fn Board.end_day(edit self, card: Card) {
+  require @stage() == :gust
+
+  @crop.blow(card)
+  @past_cards.push(card)
+  if @day < weather.sunday {
+    @day += 1
+  } else {
+    for tree in Tree.all { @scores[Int(tree)] += scoring.points(@crop, tree) }
+  }
+}
+
+pub fn Board.start_next_week(edit self, seen_days: SeenDays) {
+  require @stage() == :next_week
+
+  self = Board { crop: @crop, scores: @scores, week: @week + 1, seen_days }
+}

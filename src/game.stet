@@ -1,0 +1,53 @@
+// A game in progress. This is the only module that can read the weather that's still to come.
+import arrays
+import random
+import ./board { Board, Move }
+import ./seeds { weeks_per_season }
+import ./trees { Tree }
+import ./weather { Card, Week }
+
+pub type Game { season: [Week; weeks_per_season], pub readonly board: Board }
+  // The weather is fixed before anyone acts.
+  claim every method { @season == old @season }
+
+// All that one tree knows.
+pub data View { board: Board, tree: Tree, card: Card }
+
+pub fn Game.new(season: [Week; weeks_per_season]) -> Game {
+  Game { season, board: Board.new(season[0].seen_days) }
+}
+
+pub fn Game.deal(seed: Int) -> Game {
+  var rng = random.new(seed)
+  Game.new(arrays.map([0; weeks_per_season], _ => weather.deal(edit rng)))
+}
+
+pub fn Game.view(self, tree: Tree) -> View {
+  View { board: @board, tree, card: @season[@board.week].card_seen_by(tree) }
+}
+
+pub fn Game.play(edit self, move: Move) {
+  require @board.stage() is :turn(_)
+  claim if fails { self == old self }
+
+  @board.play(move)
+}
+
+// Returns the card that was turned over.
+pub fn Game.end_day(edit self) -> Card {
+  require @board.stage() == :gust
+  claim result == old @season[@board.week].cards[@board.day]
+  claim @board.crop.pods
+    == (old @board.crop.pods).map(pod => seeds.Pod { ..pod, place: pod.place.after(result) })
+
+  card = @season[@board.week].cards[@board.day]
+  @board.end_day(card)
+  card
+}
+
+pub fn Game.start_next_week(edit self) {
+  require @board.stage() == :next_week
+  claim @board.crop == old @board.crop
+
+  @board.start_next_week(@season[@board.week + 1].seen_days)
+}

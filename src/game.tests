@@ -1,0 +1,79 @@
+import ./seeds { Census, PodSize }
+
+const wet_east = Card { toward: :east, strength: 2, rains: true }
+
+// It rains on the Estuary every day. You see Monday, and the rivals Wednesday, Thursday and Friday.
+fn wet_game() -> Game {
+  Game.new([Week { cards: [wet_east; 7], seen_days: [0, 2, 3, 4] }; 4])
+}
+
+// Everyone holds until the week is scored.
+fn hold_all_week(edit game: Game) {
+  while game.board.stage() is :turn(_) | :gust {
+    if game.board.stage() == :gust { _ = game.end_day() } else { game.play(:hold) }
+  }
+}
+
+test "whoever saw today's card goes first, and otherwise the lead goes round" {
+  var game = wet_game()
+  hold_all_week(edit game)
+  days = game.board.turns.chunks(4).map(day => day.map(turn => turn.tree))
+  expect days.map(day => day[0]) == [:you, :ceiba, :ceiba, :randu, :onyina, :ceiba, :randu]
+  expect days[3] == [:randu, :onyina, :you, :ceiba]
+}
+
+test "seeds score again each week, and a pod that's held all week stays shut" {
+  var game = wet_game()
+  game.play(:burst(:small))
+  for week in 1..=4 {
+    hold_all_week(edit game)
+    expect game.board.scores == [8 * week, 0, 0, 0]
+    if week < 4 { game.start_next_week() }
+  }
+
+  expect game.board.stage() == :game_over
+  expect game.board.winners() == [:you]
+  expect game.board.crop.census() == Census { in_pods: 158, in_air: 0, on_ground: 2, off_map: 0 }
+}
+
+test "a pod that has burst is refused, and the turn isn't lost" {
+  var game = wet_game()
+  game.play(:burst(:large))
+  while game.board.stage() != :gust { game.play(:hold) }
+  _ = game.end_day()
+  while game.board.stage() != :turn(:you) { game.play(:hold) }
+  expect game.play(:burst(:large)) fails board.NoSuchPod { size: :large }
+  expect game.board.stage() == :turn(:you)
+}
+
+test "whatever is played, the dealt weather comes and every seed is counted" (
+  seed: Int,
+  moves: List<Move>,
+) {
+  var game = Game.deal(seed), played = 0
+  dealt = copy game.season
+  while game.board.stage() != :game_over {
+    week = dealt[game.board.week]
+    match game.board.stage() {
+      :turn(tree) => {
+        expect game.view(tree).card == week.cards[game.board.day_seen_by(tree)]
+        move = if moves.is_empty() { Move.hold } else { moves[played % moves.size] }
+        game.play(move) catch _ { game.play(:hold) }
+        played += 1
+      }
+      :gust => {
+        _ = game.end_day()
+        expect game.board.past_cards == week.cards[..game.board.past_cards.size]
+      }
+      else => {
+        expect game.board.crop.census().in_air == 0
+        game.start_next_week()
+      }
+    }
+
+    Census { in_pods, in_air, on_ground, off_map } = game.board.crop.census()
+    expect in_pods + in_air + on_ground + off_map == 160
+  }
+
+  expect played == 4 * 7 * 4
+}
