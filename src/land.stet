@@ -2,6 +2,7 @@
 import ./weather { Card }
 
 pub const width = 7
+pub const clearing_count = 6
 
 pub type Coordinate = Int where 0 <= it < width
 

@@ -10,6 +10,7 @@ expect Square { x: 5, y: 0 }.blown_by(gust(:east, 1)) == Square { x: 6, y: 0 }
 expect Square { x: 5, y: 0 }.blown_by(gust(:east, 2)) is none
 expect Square { x: 5, y: 0 }.blown_by(gust(:north, 1)) is none
 
+expect Clearing.all.size == clearing_count
 expect grove.clearing() is none
 expect Square { x: 3, y: 2 }.clearing() == :camp
 expect Square { x: 0, y: 4 }.clearing() == :delta
