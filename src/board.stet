@@ -41,10 +41,11 @@ pub fn Board.winners(self) -> List<Tree> {
   Tree.all.filter(tree => @scores.all(score => score <= @score(tree)))
 }
 
-// The tree that has seen today's card goes first, so that the others can read its move before
-// they make theirs. On other days the lead goes round with the calendar.
+// The tree whose day comes soonest goes first, so that the others can read its move before they
+// make theirs.
 fn Board.first_today(self) -> Tree {
-  @tree_that_saw(@day) else trees.in_order[(@week * weather.days_per_week + @day) % trees.count]
+  soonest = Tree.all.min_by(tree => (@day_seen_by(tree) - @day).floor_mod(weather.days_per_week))
+  soonest else panic("there are four trees")
 }
 
 pub fn Board.stage(self) -> Stage {

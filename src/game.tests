@@ -14,11 +14,11 @@ fn hold_all_week(edit game: Game) {
   }
 }
 
-test "whoever saw today's card goes first, and otherwise the lead goes round" {
+test "the tree whose day comes soonest goes first, counting on from Sunday to Monday" {
   var game = wet_game()
   hold_all_week(edit game)
   days = game.board.turns.chunks(4).map(day => day.map(turn => turn.tree))
-  expect days.map(day => day[0]) == [:you, :ceiba, :ceiba, :randu, :onyina, :ceiba, :randu]
+  expect days.map(day => day[0]) == [:you, :ceiba, :ceiba, :randu, :onyina, :you, :you]
   expect days[3] == [:randu, :onyina, :you, :ceiba]
 }
 
