@@ -12,7 +12,7 @@ pub data Odds { clearings: [F64; land.clearing_count], forest: F64, off_map: F64
 pub fn Odds.of(self, clearing: Clearing) -> F64 { @clearings[Int(clearing)] }
 
 // Scales the weights to add up to 1.
-pub fn as_chances(weights: [F64]) -> List<F64> {
+fn as_chances(weights: [F64]) -> List<F64> {
   total = weights.sum()
   weights.map(weight => weight / total)
 }
@@ -31,6 +31,18 @@ pub fn Forecast.blank() -> Forecast {
 pub fn Forecast.knowing(self, day: Day, seen: Card) -> Forecast {
   var days = copy @days
   days[day] = evenly_among(card => card == seen)
+  Forecast { days }
+}
+
+// Updates one day by Bayes' rule. `likelihood` is the chance, if that day had a given card, of what
+// has just been seen. It has to be above 0.
+pub fn Forecast.weighed(self, day: Day, likelihood: fn(Card) -> F64) -> Forecast {
+  var days = copy @days
+  for at, card in deck {
+    if days[day][at] > 0.0 { days[day][at] *= likelihood(card) }
+  }
+
+  days[day] = as_chances(days[day])
   Forecast { days }
 }
 

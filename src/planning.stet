@@ -7,14 +7,18 @@ import ./seeds { PodSize }
 import ./trees { Tree }
 import ./weather { days_per_week }
 
+// A day that another tree has seen is worth waiting for, since its move will be a clue.
+const clue_bonus = 1.2
+
 pub data Option { move: Move, worth: F64 }
 
 // A tree's prospects of holding a clearing, from 0 to 1. A lead counts for less while there are
 // still weeks in which to overturn it.
 fn prospects(standing: Standing, tree: Tree, week: seeds.WeekNumber) -> F64 {
-  safe_lead = 1.2 + 0.5 * F64(seeds.weeks_per_season - 1 - week)
-  strengths = standing.seeds.map(count => (F64(count) / safe_lead).exp())
-  strengths[Int(tree)] / strengths.sum()
+  nobody = 0.3  // The strength of the clearing's staying empty.
+  safe_lead = 0.8 + 0.4 * F64(seeds.weeks_per_season - 1 - week)
+  strengths = standing.seeds.map(count => (F64(count) / safe_lead).exp() - 1.0)
+  strengths[Int(tree)] / (strengths.sum() + nobody)
 }
 
 // What a pod of each size would gain if it landed in this clearing, along with `company`.
@@ -42,7 +46,8 @@ fn use_now(size: PodSize, pods: [PodSize], gains: [List<F64>]) -> F64 {
 }
 
 // Lists a tree's moves: holding, and then each ripe pod from the smallest. `patience` multiplies
-// what later days promise, since more will be known when they come.
+// what later days promise. It plays best a little below 1, since other trees' pods will crowd those
+// days too.
 pub fn options(board: Board, tree: Tree, outlook: Forecast, patience: F64) -> List<Option> {
   // Seeds that are above the grove now will land wherever a pod that bursts today does.
   company = board.crop.pods.filter(pod => pod.place == :in_air(land.grove))
@@ -51,7 +56,9 @@ pub fn options(board: Board, tree: Tree, outlook: Forecast, patience: F64) -> Li
 
   var gains: List<List<F64>> = [expected_gains(outlook.odds(board.day), today, 1.0)]
   for day in board.day + 1..days_per_week {
-    gains.push(expected_gains(outlook.odds(day), later, patience))
+    has_clue = board.tree_that_saw(day) is some(other) and other != tree
+    scale = if has_clue { patience * clue_bonus } else { patience }
+    gains.push(expected_gains(outlook.odds(day), later, scale))
   }
 
   pods = board.ripe_pods(tree)

@@ -16,7 +16,7 @@ fn quiet_until(tree: Tree, day: Day, card: Card) -> Game {
 }
 
 fn move_on(day: Day, tree: Tree, card: Card) -> Move {
-  choose(quiet_until(tree, day, card).view(tree))
+  choose(quiet_until(tree, day, card).view(tree), Forecast.blank())
 }
 
 test "a rival bursts its largest pod into rain that it knows will reach a rich clearing" {
@@ -32,6 +32,9 @@ test "when its rain falls on the forest a rival holds, but Onyina bluffs" {
 }
 
 test "a rival waits for its good day, and gambles on the last one" {
-  expect move_on(0, :ceiba, to_estuary) == :hold
+  expect move_on(0, :onyina, to_estuary) == :hold
+
+  // Tuesday's rain makes Monday a good bet too, but the large pod is kept for the sure thing.
+  expect move_on(0, :ceiba, to_estuary) == :burst(:medium)
   expect move_on(6, :ceiba, to_estuary) == :burst(:large)
 }
