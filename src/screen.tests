@@ -1,0 +1,43 @@
+import ./game { Game }
+import ./weather { Week }
+
+expect [0.0, 0.004, 0.125, 0.996, 1.0].map(chance => percent(chance))
+  == ["-", "<1%", "13%", ">99%", "100%"]
+
+// It's your turn on Wednesday. You and Ceiba tied on Monday, and Randu's seeds are in the air.
+fn midweek() -> Game {
+  to_estuary = Card { toward: :east, strength: 2, rains: true }
+  var cards = [to_estuary; 7]
+  cards[1] = Card { toward: :north, strength: 2, rains: false }
+  var game = Game.new([Week { cards, seen_days: [2, 0, 1, 5] }; 4])
+  monday: [board.Move] = [:burst(:large), :hold, :hold, :burst(:large)]
+  tuesday: [board.Move] = [:burst(:medium), :hold, :hold, :hold]
+  for moves in [monday, tuesday] {
+    for move in moves { game.play(move) }
+    _ = game.end_day()
+  }
+
+  game
+}
+
+test "the position shows the map, the odds and the week so far" {
+  expect position(midweek().view(:you)) == """
+    +------------- N -------------+  Clearing  Worth You Ceiba Randu Onyina  Odds
+    |  ^^  ^^  a   a   ^^  b   b  |  a Anthill    10   .     .     .      .     -
+    |  ^^  a   a  *^^  b   b   b  |  b Burn       12   .     .     .      .     -
+    |  ^^  ^^  ^^  c   ^^  b   ^^ |  c Camp        4   .     .     .      .     -
+    W  d   d   ^^  @@  ^^  e=  e= E  d Delta       6   .     .     .      .     -
+    |  d   ^^  ^^  ^^  ^^  e=  ^^ |  e Estuary     8   5     5     .      .  100%
+    |  ^^  ^^  f   f   ^^  ^^  ^^ |  f Ford        6   .     .     .      .     -
+    |  ^^  f   f   ^^  ^^  ^^  ^^ |  ^ forest                                   -
+    +------------- S -------------+    off the map                              -
+    Seeds: 147 in pods + 3 in the air + 10 on the ground + 0 off the map = 160
+
+             Mon      Tue      Wed      Thu      Fri      Sat      Sun      Pods
+    Weather  E2 rain  N2 dry   E2 rain  ?        ?        ?        ?? rain
+    You       5        -       [ ]                                          2 3
+    Ceiba    [5]       -                                                    2 3
+    Randu     -       [3]                                                   2 5
+    Onyina    -        -                                  [ ]               2 3 5
+    """
+}
