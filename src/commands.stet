@@ -1,0 +1,42 @@
+// What the player can type.
+import ./board { Move }
+import ./seeds { PodSize }
+
+pub type Command = play(Move) | help | quit
+
+pub const help = """
+  You and three rivals are kapok trees in one grove (@@). A season has four weeks.
+  Each week you get pods of 2, 3 and 5 seeds, and each day you may burst one or
+  hold. A pod that's still shut after Sunday is wasted.
+
+  After everyone has moved, the day's card is turned over. Its gust carries all
+  seeds in the air (*) 1 or 2 squares, and if it rains they fall there for good.
+  Half of the cards bring rain, and Sunday's always does. Any card can come twice.
+
+  Each Sunday night, a clearing (a to f) pays its worth to the tree with the most
+  seeds in it, counting earlier weeks. Ties share it. The map shows the holder's
+  initial, or = for a tie. The most points after four weeks wins.
+
+  Each tree sees one day's card in advance, marked [ ] in the calendar. On that
+  day it moves first, and the others can follow it. So watch what your rivals do,
+  and know that they watch you. Ceiba is patient, Randu is hasty, Onyina bluffs.
+  "Odds" is where a pod would land if it burst now, going by your card alone.
+
+  Type 2, 3 or 5 to burst that pod, h or just Enter to hold, help, or quit.
+  """
+
+fn burst(word: Str) -> Command? {
+  :play(:burst(try PodSize.all.first_where(size => word == "{size.seeds}")))
+}
+
+// Returns none for a line that isn't a command.
+pub fn parse(line: [u8]) -> Command? {
+  text = (try line.utf8()).lower_ascii()
+  match text.words().list() {
+    [] | ["h" | "hold"] => :play(:hold)
+    ["?" | "help"] => :help
+    ["q" | "quit"] => :quit
+    [word] | ["b" | "burst", word] => burst(word)
+    else => none
+  }
+}

@@ -1,0 +1,26 @@
+#!/bin/sh
+# Plays whole seasons through the built program.
+set -e
+
+# Enough lines for any season. Bursts that aren't allowed are refused, and the next line is read.
+for _ in $(seq 40); do printf 'h\n5\n\n3\n2\n'; done > moves
+
+for seed in 0 1 2 -7 9223372036854775807; do
+  "$PROGRAM" --seed="$seed" < moves > out
+  test "$(grep -c '^======== End of week' out)" = 4
+  grep -q ' the season with ' out
+
+  # Each count of seeds adds up.
+  awk '/^Seeds:/ { seen++; if ($2 + $6 + $11 + $16 != 160) bad = 1 } END { exit bad || !seen }' out
+done
+
+# The seed that a game prints at its end plays the same game again.
+"$PROGRAM" < moves > first
+seed=$(sed -n 's/^To play this weather again, use --seed \(.*\)\.$/\1/p' first)
+"$PROGRAM" --seed "$seed" < moves > again
+cmp first again
+
+# A huge line and bytes that aren't text are just mistakes.
+{ head -c 20000000 /dev/zero | tr '\0' 5; printf '\n\377\376\n'; cat moves; } | "$PROGRAM" --seed 1 > out
+test "$(grep -c "^That isn't a move" out)" = 2
+grep -q ' the season with ' out
