@@ -72,6 +72,10 @@ pub fn Board.play(edit self, move: Move) {
 // Turns over today's card and lets it blow. After Sunday's, the week is scored.
 pub fn Board.end_day(edit self, card: Card) {
   require @stage() == :gust
+  claim every tree: Tree {
+    @score(tree)
+      == (old self).score(tree) + if old @day == 6 { scoring.points(@crop, tree) } else { 0 }
+  }
 
   @crop.blow(card)
   @past_cards.push(card)

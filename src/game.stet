@@ -10,6 +10,11 @@ pub type Game { season: [Week; weeks_per_season], pub readonly board: Board }
   // The weather is fixed before anyone acts.
   claim every method { @season == old @season }
 
+  // The board shows this week's seen days, and no weather but what was dealt for the days gone by.
+  claim @board.seen_days == @season[@board.week].seen_days
+  claim @board.past_cards.size == @board.day or (@board.day == 6 and @board.past_cards.size == 7)
+  claim every day, card in @board.past_cards { card == @season[@board.week].cards[day] }
+
 // All that one tree knows.
 pub data View { board: Board, tree: Tree, card: Card }
 
@@ -23,6 +28,9 @@ pub fn Game.deal(seed: Int) -> Game {
 }
 
 pub fn Game.view(self, tree: Tree) -> View {
+  claim result.board == @board and result.tree == tree
+  claim result.card == @season[@board.week].cards[@board.seen_days[Int(tree)]]
+
   View { board: @board, tree, card: @season[@board.week].card_seen_by(tree) }
 }
 

@@ -27,6 +27,14 @@ pub data Census { in_pods: Int, in_air: Int, on_ground: Int, off_map: Int }
 pub type Crop { pub readonly pods: List<Pod> }
   claim @pods.sum(pod => pod.size.seeds) == total_seeds
 
+  // Seeds never change hands, and those that are down or gone stay where they are.
+  claim every method {
+    @pods.size == (old @pods).size and every at, pod in old @pods {
+      @pods[at] == Pod { ..pod, place: @pods[at].place }
+        and (pod.place is :in_pod | :in_air(_) or @pods[at] == pod)
+    }
+  }
+
 pub fn Crop.new() -> Crop {
   var pods = List<Pod>()
   for week in 0..weeks_per_season {
