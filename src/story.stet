@@ -16,7 +16,8 @@ pub fn listed(items: [Text], conjunction: Str) -> Text {
 }
 
 fn card_text(card: Card) -> Text {
-  "a gust {card.strength} {card.toward.name}, {if card.rains { "then rain" } else { "and dry" }}"
+  squares = card.strength.with_noun("square", "squares")
+  "a gust {squares} {card.toward.name}, {if card.rains { "then rain" } else { "and no rain" }}"
 }
 
 pub fn week_opens(view: View) -> Text {

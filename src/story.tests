@@ -26,7 +26,7 @@ fn tell_day(edit game: Game, moves: [Move]) -> Text {
 
 expect week_opens(new_game().view(:you)) == """
   ======== Week 1 of 4 ========
-  You see Wednesday's card: a gust 2 east, then rain.
+  You see Wednesday's card: a gust 2 squares east, then rain.
   Ceiba sees Monday, Randu sees Tuesday and Onyina sees Saturday.
   """
 
@@ -37,7 +37,7 @@ test "a week is told from its first burst to its scores" {
     Randu holds.
     Onyina holds.
     You follow with a pod of 2.
-    Monday brings a gust 2 north, and dry.
+    Monday brings a gust 2 squares north, and no rain.
       7 seeds drift over the forest (You 2, Ceiba 5).
     """
   expect tell_day(edit game, [:burst(:medium), :hold, :hold, :hold]).ends_with("""
