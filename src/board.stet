@@ -1,7 +1,7 @@
 // All that's public in a game: the seeds, the moves, the weather so far and the scores. It holds
 // no card that's still to come, so it's safe to give to a rival or to the screen.
 import ./scoring
-import ./seeds { Crop, PodSize, WeekNumber }
+import ./seeds { Crop, Pod, PodSize, WeekNumber }
 import ./trees { Tree }
 import ./weather { Card, Day, SeenDays }
 
@@ -61,6 +61,15 @@ pub fn Board.stage(self) -> Stage {
 // Makes a move for the tree whose turn it is.
 pub fn Board.play(edit self, move: Move) {
   require @stage() is :turn(_)
+  claim if old @stage() is :turn(mover) {
+    if move is :burst(size)
+        and not (old @crop).pods.has(Pod { tree: mover, week: @week, size, place: :in_pod }) {
+      fails
+    } else {
+      succeeds and @turns == old @turns + [Turn { day: @day, tree: mover, move }]
+    }
+  }
+
   claim if fails or move == :hold { @crop == old @crop }
   claim if fails { self == old self }
 

@@ -36,6 +36,8 @@ pub fn Game.view(self, tree: Tree) -> View {
 
 pub fn Game.play(edit self, move: Move) {
   require @board.stage() is :turn(_)
+  claim if move == :hold { succeeds }
+  claim if succeeds { @board.turns.size == old @board.turns.size + 1 }
   claim if fails { self == old self }
 
   @board.play(move)
@@ -55,7 +57,8 @@ pub fn Game.end_day(edit self) -> Card {
 
 pub fn Game.start_next_week(edit self) {
   require @board.stage() == :next_week
-  claim @board.crop == old @board.crop
+  claim @board.crop == old @board.crop and @board.scores == old @board.scores
+  claim @board.week == old @board.week + 1
 
   @board.start_next_week(@season[@board.week + 1].seen_days)
 }
