@@ -16,3 +16,17 @@ The spec is a short brief. These are the readings that were chosen.
 5. A clearing goes to the tree with the most seeds in it, and never pays more than it's worth.
 6. Nothing that I'm shown gives away a card that I haven't seen.
 7. A mistyped line never costs me a turn or a pod.
+
+## Other rules
+The game's help has the main rules. These are the rest.
+- Each day's card is drawn afresh from 16: four directions, 1 or 2 squares, and rain or not.
+  Sunday's is drawn from the 8 with rain.
+- No two trees see the same day.
+- The tree whose seen day comes soonest moves first, counting on from Sunday to Monday. Turns then
+  go round in the order You, Ceiba, Randu, Onyina. A tree with no pods left is passed over.
+- A gust carries seeds over the squares between, and seeds that leave the map never come back.
+- A pod that isn't burst in its own week stays shut, and its seeds still count as in a pod.
+- Trees that tie on points share the season.
+- The rivals' hunches start afresh each week, so they don't learn that you bluff.
+- The seed is printed only when the game ends or you leave, since it gives away the weather.
+- The end of the input is the same as `quit`, and exits with 0. A game isn't saved.
