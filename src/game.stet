@@ -1,5 +1,4 @@
 // A game in progress. This is the only module that can read the weather that's still to come.
-import arrays
 import random
 import ./board { Board, Move }
 import ./seeds { weeks_per_season }
@@ -24,7 +23,9 @@ pub fn Game.new(season: [Week; weeks_per_season]) -> Game {
 
 pub fn Game.deal(seed: Int) -> Game {
   var rng = random.new(seed)
-  Game.new(arrays.map([0; weeks_per_season], _ => weather.deal(edit rng)))
+  var season = [weather.deal(edit rng); weeks_per_season]
+  for week in 1..weeks_per_season { season[week] = weather.deal(edit rng) }
+  Game.new(season)
 }
 
 pub fn Game.view(self, tree: Tree) -> View {

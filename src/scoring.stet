@@ -1,5 +1,4 @@
 // Who holds each clearing, and what it pays.
-import arrays
 import ./land { Clearing }
 import ./seeds { Crop }
 import ./trees { Tree }
@@ -8,7 +7,9 @@ import ./trees { Tree }
 pub data Standing { seeds: [Size; trees.count] }
 
 pub fn standing_in(crop: Crop, clearing: Clearing) -> Standing {
-  Standing { seeds: arrays.map(trees.in_order, tree => crop.seeds_in(clearing, tree)) }
+  var standing = Standing { seeds: [0; trees.count] }
+  for tree in Tree.all { standing.seeds[Int(tree)] = crop.seeds_in(clearing, tree) }
+  standing
 }
 
 pub fn Standing.seeds_of(self, tree: Tree) -> Size { @seeds[Int(tree)] }
