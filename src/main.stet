@@ -10,7 +10,7 @@ import ./story
 import ./trees { Tree }
 import ./weather
 
-// Waiting for the Wind, a majority game among kapok trees. Type help in the game for its rules.
+// Waiting for the Wind, a majority game among kapok trees. It prints its rules.
 data Options {
   seed: Int?,  // deal the same weather as another game with this seed
 }

@@ -79,3 +79,12 @@ test "a prompt is shown before its answer is read" with scenarios {
 test "a seed that isn't a number is refused" with scenarios {
   on_machine(() => { expect run_command("--seed windy").exit_code == 2 })
 }
+
+test "the usage fits in 80 columns, and so does a season in which Onyina holds five clearings"
+    with scenarios {
+  on_machine(() => {
+    text = run_command(each("--help", "--seed 9"), input: "\n".repeat(31)).stdout
+    expect text.contains("--seed")
+    expect text.lines().filter(line => line.size > 80).is_empty()
+  })
+}

@@ -7,6 +7,9 @@ import ./scoring
 import ./trees { Tree }
 import ./weather { Card, Day, days_per_week }
 
+// No line that the game prints is wider than this.
+pub const columns = 80
+
 const day_names = ["Monday", "Tuesday", "Wednesday", "Thursday", "Friday", "Saturday", "Sunday"]
 
 pub fn day_name(day: Day) -> Str { day_names[day] }

@@ -79,7 +79,29 @@ pub fn day_ends(before: Board, after: Board, card: Card) -> Text {
   text
 }
 
-fn score_line(board: Board, tree: Tree) -> Text {
+// Puts the items after the label, with commas. Those that don't fit go on under the first.
+fn wrap_list(label: Str, items: [Text]) -> List<Text> {
+  claim if label.size <= 80 and every item in items { label.size + item.size < 80 } {
+    every line in result { line.size <= 80 }
+  }
+
+  var lines = List<Text>(), line = "{label}"
+  for at, item in items {
+    if at > 0 and line.size + ", ".size + item.size + ",".size > screen.columns {
+      lines.push("{line},")
+      line = " ".repeat(label.size)
+    } else if at > 0 {
+      line.add(", ")
+    }
+
+    line.add(item)
+  }
+
+  lines.push(line)
+  lines
+}
+
+fn score_lines(board: Board, tree: Tree) -> Text {
   held = land.Clearing.all.filter_map(clearing => {
     standing = scoring.standing_in(board.crop, clearing)
     if not standing.is_led_by(tree) { return none }
@@ -89,12 +111,12 @@ fn score_line(board: Board, tree: Tree) -> Text {
 
   total = "{board.score(tree)}".pad_start(5)
   gained = "+{scoring.points(board.crop, tree)}".pad_start(6)
-  "{tree.title.pad_end(7)}{total}{gained}  {held.join(", ")}".trim_end()
+  wrap_list("{tree.title.pad_end(7)}{total}{gained}  ", held).join("\n").trim_end()
 }
 
 pub fn week_closes(view: View) -> Text {
   scores =
-    Tree.all.sorted_by(tree => -view.board.score(tree)).map(tree => score_line(view.board, tree))
+    Tree.all.sorted_by(tree => -view.board.score(tree)).map(tree => score_lines(view.board, tree))
   "======== End of week {view.board.week + 1} ========\n"
     + "{screen.calendar(view)}\n\n{screen.map(view.board)}\n\n"
     + "       Score  Week\n{scores.join("\n")}"

@@ -1,5 +1,5 @@
 import ./game { Game }
-import ./weather { Week }
+import ./weather { Direction, Strength, Week }
 
 const dry_north = Card { toward: :north, strength: 2, rains: false }
 const wet_east = Card { toward: :east, strength: 2, rains: true }
@@ -62,3 +62,60 @@ test "a week is told from its first burst to its scores" {
 
 expect season_closes(new_game().board)
   == "You, Ceiba, Randu and Onyina share the season with 0 points."
+
+expect wrap_list("Held: ", []) == ["Held: "]
+expect wrap_list("x".repeat(70), ["abc", "defg"]) == ["{"x".repeat(70)}abc, defg"]
+
+expect wrap_list("x".repeat(70), ["abc", "defgh", "i"])
+  == ["{"x".repeat(70)}abc,", "{" ".repeat(70)}defgh, i"]
+
+// All four trees burst together, into the gusts that lead to each clearing in turn.
+fn tied_everywhere() -> Game {
+  (north, east, south, west) = (Direction.north, Direction.east, Direction.south, Direction.west)
+  routes: List<List<(Direction, Strength)>> = [
+    [(north, 2), (west, 1)],
+    [(north, 2), (east, 2)],
+    [(north, 1)],
+    [(west, 2)],
+    [(east, 2)],
+    [(south, 2)],
+  ]
+
+  var season = [Week { cards: [wet_east; 7], seen_days: [0, 1, 2, 3] }; 4]
+  for at, route in routes {
+    for leg, (toward, strength) in route {
+      season[at / 3].cards[at % 3 * 2 + leg] = Card {
+        toward,
+        strength,
+        rains: leg == route.size - 1,
+      }
+    }
+  }
+
+  var game = Game.new(season)
+  for week in 0..2 {
+    if week > 0 { game.start_next_week() }
+    for day in 0..7 {
+      move: Move = if day is 0 | 2 | 4 { :burst(seeds.PodSize.all[day / 2]) } else { :hold }
+      _ = tell_day(edit game, [move; 4])
+    }
+  }
+
+  game
+}
+
+test "the longest list of clearings goes on under itself, within 80 columns" {
+  expect week_closes(tied_everywhere().view(:you)).ends_with("""
+    Onyina    16   +10  Anthill 2 (tied), Burn 3 (tied), Camp 1 (tied),
+                        Delta 1 (tied), Estuary 2 (tied), Ford 1 (tied)
+    """)
+}
+
+test "the longest sentences fit in 80 columns" {
+  certain = Forecast.blank().knowing(0, wet_east)
+  expect rivals_react(certain, certain, 0).ends_with("100% -> 100%.")
+  expect rivals_react(certain, certain, 0).size <= 80
+
+  // A whole season's seeds are never aloft at once, but the line would fit even then.
+  expect fluff_line(seeds.Crop.new().pods, :in_air(Square { x: 5, y: 3 })).size <= 80
+}

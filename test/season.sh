@@ -14,6 +14,12 @@ for seed in 0 1 2 -7 9223372036854775807; do
   awk '/^Seeds:/ { seen++; if ($2 + $6 + $11 + $16 != 160) bad = 1 } END { exit bad || !seen }' out
 done
 
+# Every line fits in 80 columns. Lists of clearings are longest when you leave them to the rivals.
+yes '' | head -n 31 > holds
+for seed in $(seq 300); do "$PROGRAM" --seed "$seed" < holds; done > out
+test "$(grep -c ' the season with ' out)" = 300
+awk 'length > 80 { print; bad = 1 } END { exit bad }' out
+
 # The seed that a game prints at its end plays the same game again.
 "$PROGRAM" < moves > first
 seed=$(sed -n 's/^To play this weather again, use --seed \(.*\)\.$/\1/p' first)
