@@ -38,11 +38,13 @@ fn ask(edit input: io.Reader, prompt: Str, allowed: [Move]) -> Move {
 }
 
 fn your_turn(edit session: Session, edit input: io.Reader) {
-  require session.game.board.stage() == :turn(:you)
+  require session.board().stage() == :turn(:you)
 
-  view = session.game.view(:you)
+  view = session.your_view()
   today = view.board.day
   pods = view.board.ripe_pods(:you)
+  if pods.is_empty() { return session.play_yours(:hold) }
+
   Console.print("\n{screen.position(view)}\n")
   sizes = story.listed(pods.map(size => "{size.seeds}"), "or")
   prompt = "{screen.day_name(today)}: burst {sizes}, or hold (h)?"
@@ -50,60 +52,56 @@ fn your_turn(edit session: Session, edit input: io.Reader) {
 
   before = copy session.hunches
   Console.print(story.move_made(view.board, :you, move))
-  session.play(:you, move)
+  session.play_yours(move)
   if today == view.board.day_seen_by(:you) {
     Console.print(story.rivals_react(before, session.hunches, today))
   }
 }
 
 fn rival_turn(edit session: Session, rival: Tree) {
-  require session.game.board.stage() == :turn(rival)
+  require session.board().stage() == :turn(rival)
 
-  move = session.rival_move(rival)
-  Console.print(story.move_made(session.game.board, rival, move))
-  session.play(rival, move)
+  before = copy session.board()
+  move = session.play_rival(rival)
+  if not before.ripe_pods(rival).is_empty() { Console.print(story.move_made(before, rival, move)) }
 }
 
+// A tree that has no pods left holds without a word.
 fn play_day(edit session: Session, edit input: io.Reader) {
-  Console.print("\n-- {screen.day_name(session.game.board.day)} --")
-  while session.game.board.stage() is :turn(tree) {
-    if session.game.board.ripe_pods(tree).is_empty() {
-      session.play(tree, :hold)
-    } else if tree == :you {
-      your_turn(edit session, edit input)
-    } else {
-      rival_turn(edit session, tree)
-    }
+  Console.print("\n-- {screen.day_name(session.board().day)} --")
+  while session.board().stage() is :turn(tree) {
+    if tree == :you { your_turn(edit session, edit input) } else { rival_turn(edit session, tree) }
   }
 
-  before = copy session.game.board
+  before = copy session.board()
   card = session.end_day()  // allow(slow-guard): it counts at most a week's 28 turns.
-  Console.print(story.day_ends(before, session.game.board, card))
+  Console.print(story.day_ends(before, session.board(), card))
 }
 
 fn play_week(edit session: Session, edit input: io.Reader) {
-  Console.print("\n{story.week_opens(session.game.view(:you))}")
+  Console.print("\n{story.week_opens(session.your_view())}")
   for _ in 0..weather.days_per_week { play_day(edit session, edit input) }
-  Console.print("\n{story.week_closes(session.game.view(:you))}\n")
+  Console.print("\n{story.week_closes(session.your_view())}\n")
 }
 
-fn play_season(game: Game) {
-  var session = Session.new(game), input = io.stdin()
+fn play_season(edit session: Session) {
+  var input = io.stdin()
   Console.print("WAITING FOR THE WIND\n\n{commands.help}")
   play_week(edit session, edit input)
-  while session.game.board.stage() == :next_week {
+  while session.board().stage() == :next_week {
     _ = ask(edit input, "Press Enter for the next week.", [:hold])
     session.start_next_week()
     play_week(edit session, edit input)
   }
 
-  Console.print(story.season_closes(session.game.board))
+  Console.print(story.season_closes(session.board()))
 }
 
 fn main() -> u8 {
   options = cli.read<Options>("wind") catch e { return cli.report(e) }
   seed = options.seed else Random.below(1_000_000)
-  play_season(Game.deal(seed)) catch e {
+  var session = Session.new(Game.deal(seed))
+  play_season(edit session) catch e {
     match e {
       PlayerLeft(_) => Console.print("You leave the season unfinished.")
       io.Error(failure) => return io.report(1, "wind: {failure}")

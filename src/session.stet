@@ -1,21 +1,37 @@
-// A game, together with what the rivals have made of this week's play.
-import ./board { Move }
+// A game, together with what the rivals have made of this week's play. It's all that the terminal
+// is given, and it keeps the game to itself: it shows only your view, and picks each rival's move.
+import ./board { Board, Move, Turn }
 import ./forecast { Forecast }
-import ./game { Game }
+import ./game { Game, View }
 import ./rivals
 import ./trees { Tree }
 import ./weather { Card }
 
-pub type Session { pub readonly game: Game, pub readonly hunches: Forecast = Forecast.blank() }
+// It's unique so that nobody can play a copy ahead to see what the weather brings.
+pub unique type Session { game: Game, pub readonly hunches: Forecast = Forecast.blank() }
 
-pub fn Session.new(game: Game) -> Session { Session { game } }
+pub fn Session.new(game: Game) -> Session {
+  claim result.game == game and identical(result.hunches, Forecast.blank())
 
-pub fn Session.rival_move(self, tree: Tree) -> Move { rivals.choose(@game.view(tree), @hunches) }
+  Session { game }
+}
+
+pub fn Session.board(self) -> read Board { @game.board }
+
+pub fn Session.your_view(self) -> View {
+  claim result.tree == :you and result.board == @game.board
+  claim result.card == @game.view(:you).card
+
+  @game.view(:you)
+}
+
+// This is private, since a move that's asked for out of turn would hint at the rival's card.
+fn Session.rival_move(self, tree: Tree) -> Move { rivals.choose(@game.view(tree), @hunches) }
 
 // Makes a tree's move in full view of the rivals.
-pub fn Session.play(edit self, tree: Tree, move: Move) {
+fn Session.play(edit self, tree: Tree, move: Move) {
   require @game.board.stage() == :turn(tree)
-  claim if fails { identical(self, old self) }
+  claim if fails { @game == old @game and identical(@hunches, old @hunches) }
 
   // The hunches come from public play alone.
   claim if succeeds {
@@ -25,6 +41,34 @@ pub fn Session.play(edit self, tree: Tree, move: Move) {
   hunches = rivals.read_move(@hunches, @game.board, tree, move)
   @game.play(move)
   @hunches = hunches
+}
+
+pub fn Session.play_yours(edit self, move: Move) {
+  require @game.board.stage() == :turn(:you)
+  claim if fails { @game == old @game and identical(@hunches, old @hunches) }
+  claim if succeeds {
+    identical(@hunches, rivals.read_move(old @hunches, old @game.board, :you, move))
+  }
+
+  @play(:you, move)
+}
+
+// Lets a rival take its turn, and returns the move that it made.
+pub fn Session.play_rival(edit self, rival: Tree) -> Move {
+  require rival != :you, @game.board.stage() == :turn(rival)
+  claim if succeeds { result == rivals.choose(old @game.view(rival), old @hunches) }
+  claim if succeeds {
+    @game.board.turns
+      == old @game.board.turns + [Turn { day: @game.board.day, tree: rival, move: result }]
+  }
+
+  claim if succeeds {
+    identical(@hunches, rivals.read_move(old @hunches, old @game.board, rival, result))
+  }
+
+  move = @rival_move(rival)
+  @play(rival, move)
+  move
 }
 
 pub fn Session.end_day(edit self) -> Card {

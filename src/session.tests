@@ -16,8 +16,8 @@ fn mondays_chance_of_a_clearing(session: Session) -> F64 { session.hunches.odds(
 test "a burst raises the rivals' hopes of your day, and a hold lowers them" {
   var bold = with_monday(to_forest), shy = with_monday(to_estuary)
   before = mondays_chance_of_a_clearing(bold)
-  bold.play(:you, :burst(:large))
-  shy.play(:you, :hold)
+  bold.play_yours(:burst(:large))
+  shy.play_yours(:hold)
   expect mondays_chance_of_a_clearing(bold) > before + 0.15
   expect mondays_chance_of_a_clearing(shy) < before - 0.15
 }
@@ -25,8 +25,8 @@ test "a burst raises the rivals' hopes of your day, and a hold lowers them" {
 test "a rival follows your burst and not your hold, whatever your card really is" {
   card = each(to_estuary, to_forest)
   var bold = with_monday(card), shy = with_monday(card)
-  bold.play(:you, :burst(:medium))
-  shy.play(:you, :hold)
+  bold.play_yours(:burst(:medium))
+  shy.play_yours(:hold)
   expect bold.rival_move(:ceiba) == :burst(:large)
   expect shy.rival_move(:ceiba) == :hold
 }
@@ -53,8 +53,8 @@ fn total_score(style: Style, seasons: Int) -> Int {
     var session = Session.new(Game.deal(seed))
     while session.game.board.stage() != :game_over {
       match session.game.board.stage() {
-        :turn(:you) => session.play(:you, your_move(session, style, edit rng))
-        :turn(rival) => session.play(rival, session.rival_move(rival))
+        :turn(:you) => session.play_yours(your_move(session, style, edit rng))
+        :turn(rival) => _ = session.play_rival(rival)
         :gust => _ = session.end_day()
         else => session.start_next_week()
       }
