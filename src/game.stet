@@ -14,6 +14,8 @@ pub type Game { season: [Week; weeks_per_season], pub readonly board: Board }
   claim @board.past_cards.size == @board.day or (@board.day == 6 and @board.past_cards.size == 7)
   claim every day, card in @board.past_cards { card == @season[@board.week].cards[day] }
 
+pub spec fn Game.has_weather_of(self, other: Game) -> Bool { @season == other.season }
+
 // All that one tree knows.
 pub data View { board: Board, tree: Tree, card: Card }
 

@@ -17,12 +17,29 @@ data Options {
 
 Options is cli.Cli
 
+// A card is only ever looked at in your own view, by a rival on its own turn, or as it blows.
+claim never uses Game.view except [Session.your_view, Session.play_rival]
+claim never uses Game.end_day except [Session.end_day]
+
+// No move gets into the game but yours and those that the rivals choose.
+claim never uses Game.play except [Session.play_yours, Session.play_rival]
+claim never uses Session.play_yours except [your_turn]
+
 // The player has quit, or the input has ended.
 type PlayerLeft {}
 
 // Prints the prompt until the player types a move that's allowed.
 fn ask(edit input: io.Reader, prompt: Str, allowed: [Move]) -> Move {
   claim if succeeds { allowed.has(result) }
+
+  // The move is what the last line asked for, and no mistake ends the game.
+  claim if succeeds {
+    last io.Reader.read_line returned some(line) and commands.parse(line) == :play(result)
+  }
+
+  claim if fails PlayerLeft(_) {
+    last io.Reader.read_line returned none or last commands.parse returned some(:quit)
+  }
 
   loop {
     Console.print(prompt)
@@ -39,6 +56,11 @@ fn ask(edit input: io.Reader, prompt: Str, allowed: [Move]) -> Move {
 
 fn your_turn(edit session: Session, edit input: io.Reader) {
   require session.board().stage() == :turn(:you)
+
+  // While you have a pod, nothing is played for you but what you typed.
+  claim before Session.play_yours(playing, move) {
+    last ask returned typed and typed == move or playing.board().ripe_pods(:you).is_empty()
+  }
 
   view = session.your_view()
   today = view.board.day
@@ -84,7 +106,13 @@ fn play_week(edit session: Session, edit input: io.Reader) {
   Console.print("\n{story.week_closes(session.your_view())}\n")
 }
 
-fn play_season(edit session: Session) {
+// It isn't given the seed, and its ports leave it no way to ask for it.
+fn play_season(edit session: Session) uses Console, Stdin, files.read {
+  // Once play begins, no weather is dealt and the game isn't swapped for another.
+  claim never uses weather.deal
+  claim never uses Game.new
+  claim never uses Session.new
+
   var input = io.stdin()
   Console.print("WAITING FOR THE WIND\n\n{commands.help}")
   play_week(edit session, edit input)

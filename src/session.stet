@@ -9,6 +9,7 @@ import ./weather { Card }
 
 // It's unique so that nobody can play a copy ahead to see what the weather brings.
 pub unique type Session { game: Game, pub readonly hunches: Forecast = Forecast.blank() }
+  claim every method { @game.has_weather_of(old @game) }
 
 pub fn Session.new(game: Game) -> Session {
   claim result.game == game and identical(result.hunches, Forecast.blank())
@@ -45,6 +46,10 @@ fn Session.play(edit self, tree: Tree, move: Move) {
 
 pub fn Session.play_yours(edit self, move: Move) {
   require @game.board.stage() == :turn(:you)
+  claim if succeeds {
+    @game.board.turns == old @game.board.turns + [Turn { day: @game.board.day, tree: :you, move }]
+  }
+
   claim if fails { @game == old @game and identical(@hunches, old @hunches) }
   claim if succeeds {
     identical(@hunches, rivals.read_move(old @hunches, old @game.board, :you, move))
