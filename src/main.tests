@@ -1,5 +1,7 @@
 // These run the real main on a simulated machine.
+import random
 import server/scenarios { becomes_true, run_command, start_command }
+import ./weather { Card, Day, Week }
 
 fn on_machine(scene: fn()) { scenarios.run(main, autostart: false, scene) }
 
@@ -87,4 +89,74 @@ test "the usage fits in 80 columns, and so does a season in which Onyina holds f
     expect text.contains("--seed")
     expect text.lines().filter(line => line.size > 80).is_empty()
   })
+}
+
+// What's printed when this weather is played with these lines.
+fn lines_for(season: [Week; 4], input: Str) -> List<Text> {
+  var lines = List<Text>()
+  scenarios.run(() => play_to_the_end(season), autostart: false, () => {
+    result = run_command("", input: input)
+    expect result.exit_code == 0
+    lines = result.stdout.lines().map(line => "{line}")
+  })
+
+  lines
+}
+
+fn play_to_the_end(season: [Week; 4]) -> u8 {
+  var session = Session.new(Game.new(season))
+  play_season(edit session) catch _ { return 1 }
+  0
+}
+
+// A card that differs in every way that the rules allow.
+fn unlike(card: Card, day: Day) -> Card {
+  Card {
+    toward: weather.Direction.all[(Int(card.toward) + 1) % 4],
+    strength: 3 - card.strength,
+    rains: day == 6 or not card.rains,
+  }
+}
+
+fn is_move(line: Str) -> Bool {
+  line.ends_with(" hold.") or line.ends_with(" holds.") or line.contains(" a pod of ")
+}
+
+// By week, the days that You, Ceiba, Randu and Onyina see.
+const seen_days: [weather.SeenDays; 4] = [[0, 2, 4, 6], [5, 0, 1, 3], [3, 6, 5, 1], [6, 4, 2, 0]]
+
+test "a card changes nothing that's printed until it blows, but the moves of a rival who saw it"
+    with scenarios {
+  set_time_limit(120s)
+  var rng = random.new(8)
+  var season = [weather.deal(edit rng); 4]
+  for week in 0..4 {
+    season[week] = Week { ..weather.deal(edit rng), seen_days: seen_days[week] }
+  }
+
+  input = "\n3\n\n\n5\n\n\n\n".repeat(4)
+  printed = lines_for(season, input)
+  for week in 0..4 {
+    for day in 0..7 {
+      var changed = copy season
+      changed[week].cards[day] = unlike(season[week].cards[day], day)
+      seer = Tree.all.first_where(tree => seen_days[week][Int(tree)] == day)
+
+      // You're shown your own card, so all that it has to leave alone is the play.
+      [before, after] = [printed, lines_for(changed, input)].map(lines => {
+        lines.filter(line => seer != :you or is_move(line) or line.contains(" brings a gust "))
+      }) else panic("there are two games")
+
+      var at = 0
+      while before[at] == after[at] { at += 1 }
+      days_gone = before[..at].count(line => line.contains(" brings a gust "))
+      if before[at].contains(" brings a gust ") {
+        expect days_gone == 7 * week + day
+      } else {
+        expect 7 * week <= days_gone <= 7 * week + day
+        expect is_move(before[at]) and is_move(after[at])
+        expect seer is some(rival) and rival != :you and before[at].starts_with(rival.title)
+      }
+    }
+  }
 }
