@@ -1,6 +1,7 @@
 // These run the real main on a simulated machine.
 import random
 import server/scenarios { becomes_true, run_command, start_command }
+import ./referee
 import ./weather { Card, Day, Week }
 
 fn on_machine(scene: fn()) { scenarios.run(main, autostart: false, scene) }
@@ -159,4 +160,25 @@ test "a card changes nothing that's printed until it blows, but the moves of a r
       }
     }
   }
+}
+
+table Typed | line: Str {
+  enter     | ""
+  two       | "2"
+  three     | "3"
+  five      | "5"
+  mistake   | "4"
+}
+
+test "a referee agrees with every count, score and winner that's printed" (
+  seed: Int,
+  typed: List<Typed>,
+) with scenarios {
+  set_time_limit(120s)
+  on_machine(() => {
+    input = "{typed.map(entry => "{entry.line}\n").join("")}\n".repeat(31)
+    result = run_command("--seed={seed}", input: input)
+    expect result.exit_code == 0
+    referee.check_season(result.stdout)
+  })
 }
