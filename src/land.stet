@@ -32,8 +32,23 @@ const layout = [
   ".ff....",
 ]
 
+// The squares of each clearing, as the claims about scores know them.
+pub spec fn Clearing.covers(self, square: Square) -> Bool {
+  at = (square.x, square.y)
+  match self {
+    :anthill => at is (2 | 3, 0) | (1 | 2, 1)
+    :burn => at is (5 | 6, 0) | (4 | 5 | 6, 1) | (5, 2)
+    :camp => at is (3, 2)
+    :delta => at is (0 | 1, 3) | (0, 4)
+    :estuary => at is (5 | 6, 3) | (5, 4)
+    :ford => at is (2 | 3, 5) | (1 | 2, 6)
+  }
+}
+
 // Returns none for a square of forest.
 pub fn Square.clearing(self) -> Clearing? {
+  claim every clearing: Clearing { (result == clearing) == clearing.covers(self) }
+
   Clearing.all.first_where(clearing => clearing.letter == layout[@y][@x])
 }
 

@@ -7,6 +7,8 @@ import ./trees { Tree }
 pub data Standing { seeds: [Size; trees.count] }
 
 pub fn standing_in(crop: Crop, clearing: Clearing) -> Standing {
+  claim every tree: Tree { result.seeds[Int(tree)] == crop.landed(clearing, tree) }
+
   var standing = Standing { seeds: [0; trees.count] }
   for tree in Tree.all { standing.seeds[Int(tree)] = crop.seeds_in(clearing, tree) }
   standing
@@ -54,7 +56,66 @@ pub proof fn more_seeds_never_cost_points(
   claim fewer.payout(tree, worth) <= more.payout(tree, worth)
 }
 
+// What the rules owe a tree from one clearing.
+spec fn share(crop: Crop, clearing: Clearing, worth: Int, tree: Tree) -> Int {
+  mine = crop.landed(clearing, tree)
+  counts = [
+    crop.landed(clearing, :you),
+    crop.landed(clearing, :ceiba),
+    crop.landed(clearing, :randu),
+    crop.landed(clearing, :onyina),
+  ]
+
+  if mine == 0 or counts.any(count => count > mine) { return 0 }
+  worth / counts.count(count => count == mine)
+}
+
+// What the rules owe a tree on a Sunday night.
+pub spec fn owed(crop: Crop, tree: Tree) -> Int {
+  share(crop, :anthill, 10, tree)
+    + share(crop, :burn, 12, tree)
+    + share(crop, :camp, 4, tree)
+    + share(crop, :delta, 6, tree)
+    + share(crop, :estuary, 8, tree)
+    + share(crop, :ford, 6, tree)
+}
+
+fn points_from(crop: Crop, clearing: Clearing, tree: Tree) -> Size {
+  claim result == share(crop, clearing, clearing.worth, tree)
+
+  standing_in(crop, clearing).payout(tree, clearing.worth)
+}
+
 // What a tree would score if the week ended now.
 pub fn points(crop: Crop, tree: Tree) -> Int {
-  Clearing.all.sum(clearing => standing_in(crop, clearing).payout(tree, clearing.worth))
+  claim result == owed(crop, tree)
+
+  Clearing.all.sum(clearing => points_from(crop, clearing, tree))
+}
+
+pub proof fn a_week_pays_at_most_what_the_map_is_worth(crop: Crop) {
+  claim points(crop, :you) + points(crop, :ceiba) + points(crop, :randu) + points(crop, :onyina)
+    <= 46
+
+  shares_fit(crop, :anthill, 10)
+  shares_fit(crop, :burn, 12)
+  shares_fit(crop, :camp, 4)
+  shares_fit(crop, :delta, 6)
+  shares_fit(crop, :estuary, 8)
+  shares_fit(crop, :ford, 6)
+}
+
+proof fn shares_fit(crop: Crop, clearing: Clearing, worth: Size) {
+  claim share(crop, clearing, worth, :you)
+      + share(crop, clearing, worth, :ceiba)
+      + share(crop, clearing, worth, :randu)
+      + share(crop, clearing, worth, :onyina)
+    <= worth
+}
+
+// Seeds that are in a pod, in the air or off the map score nothing.
+pub proof fn only_landed_seeds_score(crop: Crop, tree: Tree) {
+  require every pod in crop.pods { pod.tree != tree or pod.place is not :on_ground(_) }
+
+  claim points(crop, tree) == 0
 }

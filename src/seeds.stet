@@ -48,6 +48,9 @@ pub fn Crop.new() -> Crop {
 
 pub fn Crop.census(self) -> Census {
   claim result.in_pods + result.in_air + result.on_ground + result.off_map == total_seeds
+  claim result.in_pods == @pods.sum(pod => if pod.place is :in_pod { pod.size.seeds } else { 0 })
+  claim result.in_air == @pods.sum(pod => if pod.place is :in_air(_) { pod.size.seeds } else { 0 })
+  claim result.off_map == @pods.sum(pod => if pod.place is :off_map { pod.size.seeds } else { 0 })
 
   var census = Census { in_pods: 0, in_air: 0, on_ground: 0, off_map: 0 }
   for at, pod in @pods {
@@ -70,7 +73,17 @@ pub fn Crop.ripe_pods(self, tree: Tree, week: WeekNumber) -> List<PodSize> {
   PodSize.all.filter(size => @pods.has(Pod { tree, week, size, place: :in_pod }))
 }
 
+// How many of a tree's seeds lie on the ground in a clearing, for claims.
+pub spec fn Crop.landed(self, clearing: Clearing, tree: Tree) -> Int {
+  @pods.sum(pod => match pod.place {
+    :on_ground(square) if pod.tree == tree and clearing.covers(square) => pod.size.seeds
+    else => 0
+  })
+}
+
 pub fn Crop.seeds_in(self, clearing: Clearing, tree: Tree) -> Size {
+  claim result == @landed(clearing, tree)
+
   @pods.sum(pod => {
     has_landed = pod.place is :on_ground(square) and square.clearing() == clearing
     if has_landed and pod.tree == tree { pod.size.seeds } else { 0 }
