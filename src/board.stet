@@ -24,8 +24,23 @@ pub type Board {
   pub readonly turns: List<Turn> = [],
   pub readonly past_cards: List<Card> = [],
 }
+  // A score changes only as Sunday's card is turned over, and then by what the clearings owe.
+  claim every method {
+    is_scored = (old @past_cards).size == 6 and @past_cards.size == 7
+    every tree: Tree {
+      @scores[Int(tree)]
+        == (old @scores)[Int(tree)] + if is_scored { scoring.owed(@crop, tree) } else { 0 }
+    }
+  }
 
-pub fn Board.new(seen_days: SeenDays) -> Board { Board { seen_days } }
+  claim @past_cards.size == @day or (@day == 6 and @past_cards.size == 7)
+
+pub fn Board.new(seen_days: SeenDays) -> Board {
+  claim result.scores == [0, 0, 0, 0] and result.week == 0 and result.day == 0
+  claim every pod in result.crop.pods { pod.place == :in_pod }
+
+  Board { seen_days }
+}
 
 pub fn Board.day_seen_by(self, tree: Tree) -> Day { @seen_days[Int(tree)] }
 
@@ -38,6 +53,11 @@ pub fn Board.ripe_pods(self, tree: Tree) -> List<PodSize> { @crop.ripe_pods(tree
 pub fn Board.score(self, tree: Tree) -> Int { @scores[Int(tree)] }
 
 pub fn Board.winners(self) -> List<Tree> {
+  claim every tree: Tree {
+    result.has(tree)
+      == (@scores[Int(tree)] == max(max(@scores[0], @scores[1]), max(@scores[2], @scores[3])))
+  }
+
   Tree.all.filter(tree => @scores.all(score => score <= @score(tree)))
 }
 
@@ -49,6 +69,9 @@ fn Board.first_today(self) -> Tree {
 }
 
 pub fn Board.stage(self) -> Stage {
+  claim (result == :next_week) == (@past_cards.size == 7 and @week < 3)
+  claim (result == :game_over) == (@past_cards.size == 7 and @week == 3)
+
   if @past_cards.size == weather.days_per_week {
     return if @week == seeds.weeks_per_season - 1 { :game_over } else { :next_week }
   }

@@ -1,6 +1,7 @@
 // A game in progress. This is the only module that can read the weather that's still to come.
 import random
 import ./board { Board, Move }
+import ./scoring
 import ./seeds { weeks_per_season }
 import ./trees { Tree }
 import ./weather { Card, Week }
@@ -11,8 +12,22 @@ pub type Game { season: [Week; weeks_per_season], pub readonly board: Board }
 
   // The board shows this week's seen days, and no weather but what was dealt for the days gone by.
   claim @board.seen_days == @season[@board.week].seen_days
-  claim @board.past_cards.size == @board.day or (@board.day == 6 and @board.past_cards.size == 7)
   claim every day, card in @board.past_cards { card == @season[@board.week].cards[day] }
+
+  // No seed is still in the air when a week is scored.
+  claim if @board.past_cards.size == 7 {
+    every pod in @board.crop.pods { pod.place is not :in_air(_) }
+  }
+
+  // This repeats the board's rule, which a method could get round by replacing the whole board.
+  claim every method {
+    is_scored = (old @board.past_cards).size == 6 and @board.past_cards.size == 7
+    every tree: Tree {
+      @board.scores[Int(tree)]
+        == (old @board.scores)[Int(tree)]
+          + if is_scored { scoring.owed(@board.crop, tree) } else { 0 }
+    }
+  }
 
 pub spec fn Game.has_weather_of(self, other: Game) -> Bool { @season == other.season }
 
