@@ -93,6 +93,10 @@ pub fn Board.play(edit self, move: Move) {
     }
   }
 
+  claim if succeeds and old @stage() is :turn(mover) and move is :burst(size) {
+    @crop.has_launched(old @crop, Pod { tree: mover, week: @week, size, place: :in_pod })
+  }
+
   claim if fails or move == :hold { @crop == old @crop }
   claim if fails { self == old self }
 

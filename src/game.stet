@@ -54,7 +54,16 @@ pub fn Game.view(self, tree: Tree) -> View {
 
 pub fn Game.play(edit self, move: Move) {
   require @board.stage() is :turn(_)
-  claim if move == :hold { succeeds }
+  claim if move == :hold { succeeds and @board.crop == old @board.crop }
+  claim if old @board.stage() is :turn(tree) and move is :burst(size) {
+    pod = seeds.Pod { tree, week: @board.week, size, place: :in_pod }
+    if (old @board.crop.pods).has(pod) {
+      succeeds and @board.crop.has_launched(old @board.crop, pod)
+    } else {
+      fails
+    }
+  }
+
   claim if succeeds { @board.turns.size == old @board.turns.size + 1 }
   claim if fails { self == old self }
 

@@ -36,6 +36,8 @@ pub type Crop { pub readonly pods: List<Pod> }
   }
 
 pub fn Crop.new() -> Crop {
+  claim every pod in result.pods { pod.place == :in_pod }
+
   var pods = List<Pod>()
   for week in 0..weeks_per_season {
     for tree in Tree.all {
@@ -70,6 +72,10 @@ pub fn Crop.census(self) -> Census {
 
 // The sizes that a tree can still burst in this week, smallest first.
 pub fn Crop.ripe_pods(self, tree: Tree, week: WeekNumber) -> List<PodSize> {
+  claim every size: PodSize {
+    result.has(size) == @pods.has(Pod { tree, week, size, place: :in_pod })
+  }
+
   PodSize.all.filter(size => @pods.has(Pod { tree, week, size, place: :in_pod }))
 }
 
@@ -90,10 +96,20 @@ pub fn Crop.seeds_in(self, clearing: Clearing, tree: Tree) -> Size {
   })
 }
 
+// Whether this pod's seeds have gone into the air above the grove, and nothing else has changed.
+pub spec fn Crop.has_launched(self, before: Crop, pod: Pod) -> Bool {
+  before.pods.find(pod) is some(at)
+    and @pods == before.pods.with_item_at(at, Pod { ..pod, place: :in_air(Square { x: 3, y: 3 }) })
+}
+
 // Puts a pod's seeds in the air above the grove. Returns false if it has burst already.
 pub fn Crop.burst(edit self, tree: Tree, week: WeekNumber, size: PodSize) -> Bool {
   claim result == (old @pods).has(Pod { tree, week, size, place: :in_pod })
   claim if not result { self == old self }
+  claim if result {
+    @has_launched(old self, Pod { tree, week, size, place: :in_pod })
+  }
+
   claim @pods.size == (old @pods).size
   claim every at, pod in old @pods {
     @pods[at] == pod

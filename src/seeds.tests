@@ -34,3 +34,9 @@ test "a pod bursts only once" {
   expect crop.ripe_pods(:ceiba, 1) == [:small, :large]
   expect crop.ripe_pods(:ceiba, 2) == [:small, :medium, :large]
 }
+
+test "each tree has one pod of each size for each week, and there are no others" {
+  pod = Pod { tree: each(Tree.all), week: each(0..4), size: each(PodSize.all), place: :in_pod }
+  expect Crop.new().pods.count(other => other == pod) == 1
+  expect Crop.new().pods.size == 48
+}

@@ -46,6 +46,7 @@ fn Session.play(edit self, tree: Tree, move: Move) {
 
 pub fn Session.play_yours(edit self, move: Move) {
   require @game.board.stage() == :turn(:you)
+  claim fails == (move is :burst(size) and not (old @game.board).ripe_pods(:you).has(size))
   claim if succeeds {
     @game.board.turns == old @game.board.turns + [Turn { day: @game.board.day, tree: :you, move }]
   }

@@ -53,6 +53,10 @@ fn draw(edit rng: random.Rng, day: Day) -> Card {
 
 // No two trees see the same day.
 pub fn deal(edit rng: random.Rng) -> Week {
+  claim every a in 0..4 {
+    every b in 0..a { result.seen_days[a] != result.seen_days[b] }
+  }
+
   var days: [Day; days_per_week] = [0, 1, 2, 3, 4, 5, 6]
   var cards = [deck[0]; days_per_week]
   for day in days { cards[day] = draw(edit rng, day) }
