@@ -77,3 +77,56 @@ test "whatever is played, the dealt weather comes and every seed is counted" (
 
   expect played == 4 * 7 * 4
 }
+
+const deals = 1600
+
+fn many_seasons() -> List<[Week; 4]> { List.filled_by(deals, seed => Game.deal(seed).season) }
+
+// Whether something that has one chance in `odds` came up about as often as it should. A fair deal
+// strays by six standard deviations about once in a hundred million counts.
+fn is_about_one_in(odds: Int, count: Int) -> Bool {
+  chance = 1.0 / F64(odds)
+  (F64(count) - F64(deals) * chance).abs() < 6.0 * (F64(deals) * chance * (1.0 - chance)).sqrt()
+}
+
+test "no week is dealt twice, in one season or in another" {
+  weeks = many_seasons().flat_map(season => season.map(week => "{week}"))
+  expect Set.of(weeks).size == 4 * deals
+}
+
+test "every day of every week is drawn fairly, and so is each tree's seen day" {
+  seasons = many_seasons()
+  for week in 0..4 {
+    for day in 0..7 {
+      for card in weather.deck {
+        count = seasons.count(season => season[week].cards[day] == card)
+        if day == 6 and not card.rains {
+          expect count == 0
+        } else {
+          expect is_about_one_in(if day == 6 { 8 } else { 16 }, count)
+        }
+      }
+
+      for tree in 0..4 {
+        expect is_about_one_in(7, seasons.count(season => season[week].seen_days[tree] == day))
+      }
+    }
+  }
+}
+
+test "no two days of a season match more or less often than chance, and nor do its seen days" {
+  seasons = many_seasons()
+  for a in 0..28 {
+    for b in 0..a {
+      same = seasons.count(season => season[a / 7].cards[a % 7] == season[b / 7].cards[b % 7])
+      expect is_about_one_in(if a % 7 == 6 and b % 7 == 6 { 8 } else { 16 }, same)
+    }
+  }
+
+  for a in 0..4 {
+    for b in 0..a {
+      same = seasons.count(season => season[a].seen_days[0] == season[b].seen_days[0])
+      expect is_about_one_in(7, same)
+    }
+  }
+}
