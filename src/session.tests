@@ -1,4 +1,5 @@
 import random
+import ./land { Clearing }
 import ./weather { Week }
 
 const to_estuary = Card { toward: :east, strength: 2, rains: true }
@@ -46,29 +47,31 @@ fn your_move(session: Session, style: Style, edit rng: random.Rng) -> Move {
   }
 }
 
-// Your points over a run of whole seasons. It fails if a rival ever makes a move that's refused.
-fn total_score(style: Style, seasons: Int) -> Int {
-  var total = 0, rng = random.new(-1)
-  for seed in 0..seasons {
-    var session = Session.new(Game.deal(seed))
-    while session.game.board.stage() != :game_over {
-      match session.game.board.stage() {
-        :turn(:you) => session.play_yours(your_move(session, style, edit rng))
-        :turn(rival) => _ = session.play_rival(rival)
-        :gust => _ = session.end_day()
-        else => session.start_next_week()
-      }
+// How many of your seeds land in clearings in a first week. It fails if a rival ever makes a move
+// that's refused.
+fn seeds_landed(style: Style, seed: Int) -> Int {
+  var session = Session.new(Game.deal(seed)), rng = random.new(-1 - seed)
+  while session.board().stage() != :next_week {
+    match session.board().stage() {
+      :turn(:you) => session.play_yours(your_move(session, style, edit rng))
+      :turn(rival) => _ = session.play_rival(rival)
+      else => _ = session.end_day()
     }
-
-    total += session.game.board.score(:you)
   }
 
-  total
+  Clearing.all.sum(clearing => session.board().crop.seeds_in(clearing, :you))
 }
 
-test "reading the others pays, and so does planning" {
+// Reading leads by about 0.76 seeds a week, which over 300 deals is six standard errors, so any
+// fair deals pass. Points are far noisier, and are left to slow/reading_pays.stet.
+test "reading the others lands more seeds in clearings, and so does planning" {
   set_time_limit(120s)
-  reading = total_score(:reading, 80)
-  expect reading > total_score(:unreading, 80)
-  expect reading > total_score(:careless, 80)
+  weeks = 300
+  reading = List.filled_by(weeks, seed => seeds_landed(:reading, seed))
+  for style in [Style.unreading, :careless] {
+    leads = List.filled_by(weeks, seed => F64(reading[seed] - seeds_landed(style, seed)))
+    mean = leads.sum() / F64(weeks)
+    error = (leads.sum(lead => (lead - mean).powi(2)) / F64(weeks * (weeks - 1))).sqrt()
+    expect mean > 2.0 * error
+  }
 }
