@@ -50,6 +50,14 @@ pub fn Board.tree_that_saw(self, day: Day) -> Tree? {
 
 pub fn Board.ripe_pods(self, tree: Tree) -> List<PodSize> { @crop.ripe_pods(tree, @week) }
 
+// A tree may always hold, and may burst any of this week's pods that's still shut.
+pub spec fn Board.allows(self, tree: Tree, move: Move) -> Bool {
+  match move {
+    :hold => true
+    :burst(size) => @crop.pods.has(Pod { tree, week: @week, size, place: :in_pod })
+  }
+}
+
 pub fn Board.score(self, tree: Tree) -> Int { @scores[Int(tree)] }
 
 pub fn Board.winners(self) -> List<Tree> {

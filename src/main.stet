@@ -57,6 +57,9 @@ fn ask(edit input: io.Reader, prompt: Str, allowed: [Move]) -> Move {
 fn your_turn(edit session: Session, edit input: io.Reader) {
   require session.board().stage() == :turn(:you)
 
+  // You're offered only moves that the game accepts.
+  claim never fails board.NoSuchPod(_)
+
   // While you have a pod, nothing is played for you but what you typed.
   claim before Session.play_yours(playing, move) {
     last ask returned typed and typed == move or playing.board().ripe_pods(:you).is_empty()

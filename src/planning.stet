@@ -49,6 +49,8 @@ fn use_now(size: PodSize, pods: [PodSize], gains: [List<F64>]) -> F64 {
 // what later days promise. It plays best a little below 1, since other trees' pods will crowd those
 // days too.
 pub fn options(board: Board, tree: Tree, outlook: Forecast, patience: F64) -> List<Option> {
+  claim every option in result { board.allows(tree, option.move) }
+
   // Seeds that are above the grove now will land wherever a pod that bursts today does.
   company = board.crop.pods.filter(pod => pod.place == :in_air(land.grove))
   today = Clearing.all.map(clearing => gains_in(board, tree, clearing, company))

@@ -22,6 +22,8 @@ const slack = 0.25
 
 // How much a tree likes each of its moves.
 fn preferences(board: Board, tree: Tree, outlook: Forecast) -> List<Option> {
+  claim every option in result { board.allows(tree, option.move) }
+
   Temper { patience, bluffs } = temper(tree)
   var options = planning.options(board, tree, outlook, patience)
   if bluffs and board.day == board.day_seen_by(tree) {
@@ -55,6 +57,8 @@ pub fn read_move(hunches: Forecast, board: Board, tree: Tree, move: Move) -> For
 }
 
 pub fn choose(view: View, hunches: Forecast) -> Move {
+  claim view.board.allows(view.tree, result)
+
   outlook = hunches.knowing(view.board.day_seen_by(view.tree), view.card)
   best = preferences(view.board, view.tree, outlook).max_by(option => option.worth)
   (best else panic("a tree can always hold")).move

@@ -32,6 +32,7 @@ fn Session.rival_move(self, tree: Tree) -> Move { rivals.choose(@game.view(tree)
 // Makes a tree's move in full view of the rivals.
 fn Session.play(edit self, tree: Tree, move: Move) {
   require @game.board.stage() == :turn(tree)
+  claim succeeds == (old @game.board).allows(tree, move)
   claim if fails { @game == old @game and identical(@hunches, old @hunches) }
 
   // The hunches come from public play alone.
@@ -46,7 +47,7 @@ fn Session.play(edit self, tree: Tree, move: Move) {
 
 pub fn Session.play_yours(edit self, move: Move) {
   require @game.board.stage() == :turn(:you)
-  claim fails == (move is :burst(size) and not (old @game.board).ripe_pods(:you).has(size))
+  claim succeeds == (old @game.board).allows(:you, move)
   claim if succeeds {
     @game.board.turns == old @game.board.turns + [Turn { day: @game.board.day, tree: :you, move }]
   }
@@ -62,7 +63,7 @@ pub fn Session.play_yours(edit self, move: Move) {
 // Lets a rival take its turn, and returns the move that it made.
 pub fn Session.play_rival(edit self, rival: Tree) -> Move {
   require rival != :you, @game.board.stage() == :turn(rival)
-  claim if succeeds { result == rivals.choose(old @game.view(rival), old @hunches) }
+  claim succeeds and result == rivals.choose(old @game.view(rival), old @hunches)
   claim if succeeds {
     @game.board.turns
       == old @game.board.turns + [Turn { day: @game.board.day, tree: rival, move: result }]
