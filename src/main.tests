@@ -53,6 +53,16 @@ test "help and mistyped lines cost neither a turn nor a pod" with scenarios {
   })
 }
 
+test "each of your pods can be burst on any day, up to Sunday" with scenarios {
+  on_machine(() => {
+    day = each(0..7)
+    size = each(2, 3, 5)
+    text = transcript("{"\n".repeat(day)}{size}\n")
+    yours = text.lines().filter(line => line.starts_with("You ") and is_move(line))
+    expect yours.size == day + 1 and yours[day].ends_with(" a pod of {size}.")
+  })
+}
+
 test "quitting or ending the input leaves the game, and only then is the seed shown"
     with scenarios {
   on_machine(() => {

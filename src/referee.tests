@@ -18,9 +18,11 @@ type Referee {
 
   // This week's pods that have burst, as (tree, seeds), and the card that you were shown.
   burst: Set<(Int, Int)> = Set(),
-  your_day: Text = "",
   your_card: Text = "",
-  moved_today: Set<Int> = Set(),
+  seen_days: [Int; 4] = [0; 4],
+
+  // The trees that have still to move today, in order.
+  waiting: List<Int> = [],
 
   score_lines: Int = 0,
   has_ended: Bool = false,
@@ -46,11 +48,40 @@ fn Referee.points(self, tree: Int) -> Int {
   points
 }
 
+fn Referee.today(self) -> Int { @gusts % 7 }
+
+fn Referee.shut_pods(self, tree: Int) -> List<Int> {
+  [2, 3, 5].filter(size => not @burst.has((tree, size)))
+}
+
+fn Referee.see_who_sees(edit self, line: Str) {
+  for tree, name in names {
+    verb = if tree == 0 { "see" } else { "sees" }
+    if days.find_where(day => line.contains("{name} {verb} {day}")) is some(seen) {
+      @seen_days[tree] = seen
+    }
+  }
+
+  if line.cut_text("'s card: ") is (_, some(card)) { @your_card = card }
+}
+
+fn Referee.see_dawn(edit self, line: Str) {
+  expect line == "-- {days[@today()]} --"
+  first =
+    List.filled_by(7, wait => (@today() + wait) % 7).filter_map(day => @seen_days.find(day))[0]
+  @waiting = List.filled_by(4, at => (first + at) % 4).filter(tree => @shut_pods(tree).size > 0)
+}
+
+fn Referee.see_prompt(self, day: Str, offer: Str) {
+  expect day == days[@today()] and @waiting.first() == 0
+  expect offer.words().filter_map(word => word.trim_chars(",").to_int()) == @shut_pods(0)
+}
+
 fn Referee.see_move(edit self, tree: Int, seeds: Int?) {
-  expect not @moved_today.has(tree)
-  @moved_today.add(tree)
+  expect @waiting.first() == tree
+  @waiting.remove(0)
   some(size) = seeds else return
-  expect size is 2 | 3 | 5 and not @burst.has((tree, size))
+  expect @shut_pods(tree).has(size)
   @burst.add((tree, size))
   @in_pods -= size
   @aloft.push(Cloud { tree, seeds: size })
@@ -58,11 +89,8 @@ fn Referee.see_move(edit self, tree: Int, seeds: Int?) {
 
 // `card` is such as "a gust 2 squares north, then rain."
 fn Referee.see_gust(edit self, day: Str, card: Str) {
-  expect day == days[@gusts % 7]
-  expect day != @your_day or card == @your_card
-  for tree in 0..4 {
-    expect @moved_today.has(tree) or [2, 3, 5].all(size => @burst.has((tree, size)))
-  }
+  expect day == days[@today()] and @waiting.is_empty()
+  expect @today() != @seen_days[0] or card == @your_card
 
   squares = number(card.words().list()[2])
   for cloud in replace(edit @aloft, []) {
@@ -80,7 +108,6 @@ fn Referee.see_gust(edit self, day: Str, card: Str) {
     }
   }
 
-  @moved_today = Set()
   @gusts += 1
   if day == "Sunday" {
     expect @aloft.is_empty()
@@ -101,10 +128,12 @@ fn Referee.see(edit self, line: Str) {
   who = names.find_where(name => line.starts_with(name))
   if line.cut_text(" brings ") is (day, some(card)) {
     @see_gust(day, card)
-  } else if line.strip_prefix("You see ") is some(rest)
-      and rest.cut_text("'s card: ") is (day, some(card)) {
-    @your_day = day
-    @your_card = card
+  } else if words is [_, "see" | "sees", ..] and who is not none {
+    @see_who_sees(line)
+  } else if line.starts_with("-- ") {
+    @see_dawn(line)
+  } else if line.cut_text(": burst ") is (day, some(offer)) {
+    @see_prompt(day, offer)
   } else if line.contains(" the season with ") {
     @see_result(line)
   } else if who is some(tree) and line.contains(" a pod of ") {
