@@ -180,7 +180,7 @@ table Typed | line: Str {
   mistake   | "4"
 }
 
-test "a referee agrees with every count, score and winner that's printed" (
+test "a referee agrees with every turn, map, chance, score and winner that's printed" (
   seed: Int,
   typed: List<Typed>,
 ) with scenarios {

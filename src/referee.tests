@@ -7,6 +7,9 @@ const worths = [10, 12, 4, 6, 8, 6]
 const map = ["..aa.bb", ".aa.bbb", "...c.b.", "dd...ee", "d....e.", "..ff...", ".ff...."]
 
 data Cloud { tree: Int, seeds: Int, x: Int = 3, y: Int = 3 }
+data Gust { dx: Int, dy: Int, rains: Bool }
+
+const steps = [(0, -2), (0, -1), (0, 1), (0, 2), (-2, 0), (-1, 0), (1, 0), (2, 0)]
 
 type Referee {
   aloft: List<Cloud> = [],
@@ -30,19 +33,36 @@ type Referee {
 
 fn number(word: Str) -> Int { word.trim_chars(".").to_int() else panic("it's a number") }
 
+// `card` is such as "a gust 2 squares north, then rain."
+fn gust_of(card: Str) -> Gust {
+  squares = number(card.words().list()[2])
+  Gust {
+    dx: squares * (card.count("east") - card.count("west")),
+    dy: squares * (card.count("south") - card.count("north")),
+    rains: card.ends_with("then rain."),
+  }
+}
+
+fn is_on_map(x: Int, y: Int) -> Bool { 0 <= x < 7 and 0 <= y < 7 }
+
+fn clearing_at(x: Int, y: Int) -> Int? { "abcdef".bytes.find(map[y][x]) }
+
 fn Referee.seeds_in(self, clearing: Int, tree: Int) -> Int {
   @landed
-    .filter(cloud => cloud.tree == tree and Int(map[cloud.y][cloud.x]) == Int('a') + clearing)
+    .filter(cloud => cloud.tree == tree and clearing_at(cloud.x, cloud.y) == clearing)
     .sum(cloud => cloud.seeds)
+}
+
+fn Referee.holders(self, clearing: Int) -> List<Int> {
+  counts = List.filled_by(4, tree => @seeds_in(clearing, tree))
+  [0, 1, 2, 3].filter(tree => counts[tree] > 0 and counts.max() == counts[tree])
 }
 
 fn Referee.points(self, tree: Int) -> Int {
   var points = 0
   for clearing, worth in worths {
-    counts = List.filled_by(4, each_tree => @seeds_in(clearing, each_tree))
-    if counts[tree] > 0 and counts.max() == counts[tree] {
-      points += worth / counts.count(count => count == counts[tree])
-    }
+    holders = @holders(clearing)
+    if holders.has(tree) { points += worth / holders.size }
   }
 
   points
@@ -87,21 +107,16 @@ fn Referee.see_move(edit self, tree: Int, seeds: Int?) {
   @aloft.push(Cloud { tree, seeds: size })
 }
 
-// `card` is such as "a gust 2 squares north, then rain."
 fn Referee.see_gust(edit self, day: Str, card: Str) {
   expect day == days[@today()] and @waiting.is_empty()
   expect @today() != @seen_days[0] or card == @your_card
 
-  squares = number(card.words().list()[2])
+  gust = gust_of(card)
   for cloud in replace(edit @aloft, []) {
-    var moved = copy cloud
-    if card.contains("north") { moved.y -= squares }
-    if card.contains("south") { moved.y += squares }
-    if card.contains("west") { moved.x -= squares }
-    if card.contains("east") { moved.x += squares }
-    if not (0 <= moved.x < 7 and 0 <= moved.y < 7) {
+    moved = Cloud { ..cloud, x: cloud.x + gust.dx, y: cloud.y + gust.dy }
+    if not is_on_map(moved.x, moved.y) {
       @lost += moved.seeds
-    } else if card.ends_with("then rain.") {
+    } else if gust.rains {
       @landed.push(moved)
     } else {
       @aloft.push(moved)
@@ -113,6 +128,82 @@ fn Referee.see_gust(edit self, day: Str, card: Str) {
     expect @aloft.is_empty()
     for tree in 0..4 { @scores[tree] += @points(tree) }
     @burst = Set()
+  }
+}
+
+// The gusts that a day may bring, for all that you know. They're equally likely.
+fn Referee.may_come(self, day: Int) -> List<Gust> {
+  if day == @seen_days[0] { return [gust_of(@your_card)] }
+  wet = steps.map(((dx, dy)) => Gust { dx, dy, rains: true })
+  if day == 6 { wet } else { wet + wet.map(gust => Gust { ..gust, rains: false }) }
+}
+
+// The chances that a pod which bursts now ends in each clearing, in the forest and off the map.
+fn Referee.odds(self) -> [F64; 8] {
+  (forest, off_map) = (6, 7)
+  var odds = [0.0; 8], above = [[0.0; 7]; 7]
+  above[3][3] = 1.0
+  for day in @today()..7 {
+    gusts = @may_come(day)
+    for from_y, row in replace(edit above, [[0.0; 7]; 7]) {
+      for from_x, chance in row {
+        if chance == 0.0 { continue }
+        share = chance / F64(gusts.size)
+        for gust in gusts {
+          (x, y) = (from_x + gust.dx, from_y + gust.dy)
+          if not is_on_map(x, y) {
+            odds[off_map] += share
+          } else if gust.rains {
+            odds[clearing_at(x, y) else forest] += share
+          } else {
+            above[y][x] += share
+          }
+        }
+      }
+    }
+  }
+
+  odds
+}
+
+fn is_shown_as(chance: F64, shown: Str) -> Bool {
+  match shown {
+    "-" => chance == 0.0
+    "<1%" => 0.0 < chance < 0.01
+    ">99%" => 0.99 < chance < 1.0
+    else => (F64(number(shown.trim_suffix("%"))) - 100.0 * chance).abs() <= 0.5
+  }
+}
+
+// `drawn` is such as "*aC", for seeds in the air over the Anthill, which Ceiba holds.
+fn Referee.see_square(self, x: Int, y: Int, drawn: Str) {
+  expect (drawn[0] == '*') == @aloft.any(cloud => cloud.x == x and cloud.y == y)
+  ground = match clearing_at(x, y).map(clearing => @holders(clearing)) {
+    none => if x == 3 and y == 3 { "@@" } else { "^^" }
+    some([]) => "{Char(map[y][x])} "
+    some([tree]) => "{Char(map[y][x])}{names[tree][..1]}"
+    some(_) => "{Char(map[y][x])}="
+  }
+
+  expect drawn[1..] == ground
+}
+
+// The map's nine lines, which have rows such as "a Anthill 10 . 5 . . 16%" beside them.
+fn Referee.see_map(self, lines: [Str]) {
+  for y in 0..7 {
+    for x in 0..7 { @see_square(x, y, lines[y + 1][4 * x + 2..4 * x + 5]) }
+  }
+
+  rows = lines[1..].map(line => line[31..].words().list())
+  for clearing, worth in worths {
+    expect number(rows[clearing][2]) == worth
+    for tree, count in rows[clearing][3..7] {
+      expect (if count == "." { 0 } else { number(count) }) == @seeds_in(clearing, tree)
+    }
+  }
+
+  if @waiting.first() == 0 {
+    for at, chance in @odds() { expect is_shown_as(chance, rows[at][rows[at].size - 1]) }
   }
 }
 
@@ -147,22 +238,16 @@ fn Referee.see(edit self, line: Str) {
     expect line
       == "Seeds: {@in_pods} in pods + {@aloft.sum(cloud => cloud.seeds)} in the air"
         + " + {@landed.sum(cloud => cloud.seeds)} on the ground + {@lost} off the map = 160"
-  } else if line.starts_with("| ") or line.starts_with("W ") {
-    // Beside the map is a row such as "a Anthill 10 . 5 . .".
-    [letter, _, worth, you, ceiba, randu, onyina, ..] = line[31..].words().list() else return
-    clearing = Int(letter[0]) - Int('a')
-    expect number(worth) == worths[clearing]
-    for tree, count in [you, ceiba, randu, onyina] {
-      expect (if count == "." { 0 } else { number(count) }) == @seeds_in(clearing, tree)
-    }
   }
 }
 
 // Checks all that a whole season printed.
 pub fn check_season(printed: Str) {
   var referee = Referee {}
-  for line in printed.lines() {
+  lines = printed.lines()
+  for at, line in lines {
     expect line.size <= 80
+    if line.starts_with("Seeds: ") { referee.see_map(lines[at - 9..at]) }
     if not line.starts_with("  ") { referee.see(line) }
   }
 
