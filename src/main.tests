@@ -72,6 +72,28 @@ test "quitting or ending the input leaves the game, and only then is the seed sh
   })
 }
 
+test "the seed is in no line but the last, whether you chose it or not" with scenarios {
+  on_machine(() => {
+    text = run_command(each("", "--seed 987654"), input: each("help\nq\n", "\n".repeat(31))).stdout
+    seed = text.cut_text("use --seed ").1?.strip_suffix(".\n") else panic("it ends with the seed")
+    expect seed.to_int() is not none and text.count(seed) == 1
+  })
+}
+
+test "you're told how the rivals read your move, on the day that you've seen and no other"
+    with scenarios {
+  on_machine(() => {
+    text = transcript("\n\n5\n\n3\n\n\n")
+    expect text.count("The rivals are watching.") == 1
+    expect text.contains("""
+      Friday: burst 2 or 3, or hold (h)?
+      You burst a pod of 3.
+      The rivals are watching. Their odds that today reaches a clearing: 39% -> 60%.
+      Ceiba follows with a pod of 5.
+      """)
+  })
+}
+
 test "a prompt is shown before its answer is read" with scenarios {
   on_machine(() => {
     process = start_command("--seed 3")

@@ -41,3 +41,8 @@ test "the position shows the map, the odds and the week so far" {
     Onyina    -        -                                  [ ]               2 3 5
     """
 }
+
+test "the calendar shows a tree's own card before its day comes" {
+  expect calendar(midweek().view(:onyina)).lines()[1]
+    == "Weather  E2 rain  N2 dry   ?        ?        ?        E2 rain  ?? rain"
+}
