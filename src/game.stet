@@ -35,6 +35,8 @@ pub spec fn Game.has_weather_of(self, other: Game) -> Bool { @season == other.se
 pub data View { board: Board, tree: Tree, card: Card }
 
 pub fn Game.new(season: [Week; weeks_per_season]) -> Game {
+  claim result.season == season and result.board == Board.new(season[0].seen_days)
+
   Game { season, board: Board.new(season[0].seen_days) }
 }
 

@@ -126,8 +126,13 @@ pub fn Crop.burst(edit self, tree: Tree, week: WeekNumber, size: PodSize) -> Boo
 pub fn Place.after(self, card: Card) -> Place {
   claim match self {
     :in_air(from) => {
-      x = from.x + card.toward.dx * card.strength
-      y = from.y + card.toward.dy * card.strength
+      (x, y) = match card.toward {
+        :north => (from.x, from.y - card.strength)
+        :east => (from.x + card.strength, from.y)
+        :south => (from.x, from.y + card.strength)
+        :west => (from.x - card.strength, from.y)
+      }
+
       match result {
         :in_pod => false
         :in_air(to) => to.x == x and to.y == y and not card.rains

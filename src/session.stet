@@ -82,6 +82,9 @@ pub fn Session.end_day(edit self) -> Card {
   require @game.board.stage() == :gust
   claim identical(@hunches, old @hunches)
 
+  // The card that you're told of is the one that has just been turned over.
+  claim @game.board.past_cards == old @game.board.past_cards + [result]
+
   @game.end_day()
 }
 
