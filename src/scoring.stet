@@ -97,6 +97,7 @@ pub proof fn a_week_pays_at_most_what_the_map_is_worth(crop: Crop) {
   claim points(crop, :you) + points(crop, :ceiba) + points(crop, :randu) + points(crop, :onyina)
     <= 46
 
+  // No clearing pays more than it's worth, and the six worths add up to 46.
   shares_fit(crop, :anthill, 10)
   shares_fit(crop, :burn, 12)
   shares_fit(crop, :camp, 4)
