@@ -27,6 +27,7 @@ The game's help has the main rules. These are the rest.
 - A gust carries seeds over the squares between, and seeds that leave the map never come back.
 - A pod that isn't burst in its own week stays shut, and its seeds still count as in a pod.
 - Trees that tie on points share the season.
+- In the week's scores, a list of clearings that's too long for 80 columns goes on under its first.
 - The rivals' hunches start afresh each week, so they don't learn that you bluff.
 - The seed is printed only when the game ends or you leave, since it gives away the weather.
 - The end of the input is the same as `quit`, and exits with 0. A game isn't saved.

@@ -40,19 +40,44 @@ Ceiba follows with a pod of 5.
 ```
 
 ## What's proved
-- Every seed is in a pod, in the air, on the ground or off the map, and there are always 160.
-- No move changes the weather, and each day's gust is the card that was dealt for it.
-- A rival's move depends only on its own card, the public board and hunches that are worked out
-  from public moves. No other card that's still to come can change it.
-- A gust moves every airborne seed just as its card says, and rain drops it. Seeds that are down or
-  off the map never move again.
-- Given a clearing's counts of seeds, it pays the tree with the most, shares a tie, and never pays
-  more than it's worth. Counting those seeds and adding up the clearings are only tested.
-- The map, odds and calendar that you see on your turn don't depend on any card you haven't seen.
-- A move is refused only if its pod has already burst, and then nothing in the game changes.
+- **Seeds.** Every seed is in a pod, in the air, on the ground or off the map, and there are
+  always 160. A burst puts the mover's own pod in the air above the grove, and moves no other. A
+  gust moves every airborne seed just as its card says, and rain drops it. Seeds that are down or
+  off the map never move again, and none is in the air when a week is scored. Which pods a tree
+  starts with is only tested.
+- **Weather.** No move changes it, none is dealt once play has begun, and each day's gust is the
+  card that was dealt for it. A dealt week gives no two trees the same day. That the deal is fair is
+  only tested.
+- **Scores.** They start at 0 and change only on Sunday night. Each clearing then pays the tree with
+  the most seeds on its ground, shares a tie, and never pays more than it's worth. That covers
+  counting the seeds and adding up the clearings. The winners are just the trees with the top score.
+- **Rivals don't peek.** The move that a rival makes depends only on its own card, the public board
+  and hunches that are worked out from public moves.
+- **Nor do you.** The view that the terminal is given has your card, and the map, odds and calendar
+  on your turn don't depend on any card you haven't seen. Nothing else in the program can ask for a
+  tree's view, except to play a rival's turn. These proofs stop at the views: `main` holds the seed,
+  and src/game.stet the cards, and that neither gives them away by another route is only tested.
+- **Moves.** While you have a pod, the only move that's played for you is the one that your last
+  line asked for, and a line that isn't understood is never taken as leaving. What each line means
+  is only tested. A move is refused only if the tree has no such pod left, and then nothing in the
+  game changes. No move that a rival picks, or that you're offered, is refused.
+
+The proofs are about the game's values, and not the text that's printed from them. They don't show
+that the program never panics.
+
+## What's checked at run time
+Turns, gusts and weeks come in order, and Sunday's card has rain. If not, the program panics.
 
 ## What's only tested
-The deal, the turn order, the odds (against 4,000 dealt weeks), how the rivals read and follow
-moves, that reading beats not reading over 80 seasons, the wording of all that's printed, and that
-a mistyped line costs nothing. The sentences between turns are built without any hidden card, but
-no proof covers them. That turns and gusts come in order is checked at run time.
+- **What's printed.** A referee that shares no code with the game follows whole printed seasons. It
+  checks the order of turns, the pods on offer, and every map, chance, count, score and winner. The
+  calendar and the wording are tested by examples.
+- **That nothing printed gives a card away.** Each of a season's 28 cards is changed in turn. The
+  first line to differ has to be its gust, or a move by the rival who saw it. For your own cards,
+  only moves and gusts are compared. The seed is in no line but the last.
+- **80 columns.** This is tested on the longest scores and sentences, and on hundreds of seasons.
+- **The deal.** Over 1,600 seasons, each day is drawn fairly, no two days match more or less than by
+  chance, and no week comes twice. The odds match what happens in 4,000 dealt weeks.
+- **The rivals.** Examples show how they read and follow moves. Reading lands more seeds in
+  clearings than not reading, over 300 weeks. slow/reading_pays.stet, which is run by hand, shows
+  that it wins more points too, over 2,000 seasons.
