@@ -53,6 +53,14 @@ test "help and mistyped lines cost neither a turn nor a pod" with scenarios {
   })
 }
 
+test "Ctrl-L, which clears the screen in a shell, doesn't cost you Sunday's turn" with scenarios {
+  on_machine(() => {
+    text = transcript("{"\n".repeat(6)}\u{c}\n5\n")
+    expect text.count("You hold.") == 6
+    expect text.contains("You follow with a pod of 5.\nSunday brings")
+  })
+}
+
 test "each of your pods can be burst on any day, up to Sunday" with scenarios {
   on_machine(() => {
     day = each(0..7)
