@@ -5,3 +5,68 @@ expect parse(each("?", "help")) == :help
 expect parse(each("q", "quit")) == :quit
 expect parse(each("4", "-5", "55", "2 3", "burst", "hold 5", "99999999999999999999", "é")) is none
 expect parse([0xff]) is none
+
+// Every command, in lower case and with one space between its words.
+const commands: List<(Text, Command)> = [
+  ("", :play(:hold)),
+  ("h", :play(:hold)),
+  ("hold", :play(:hold)),
+  ("2", :play(:burst(:small))),
+  ("b 2", :play(:burst(:small))),
+  ("burst 2", :play(:burst(:small))),
+  ("3", :play(:burst(:medium))),
+  ("b 3", :play(:burst(:medium))),
+  ("burst 3", :play(:burst(:medium))),
+  ("5", :play(:burst(:large))),
+  ("b 5", :play(:burst(:large))),
+  ("burst 5", :play(:burst(:large))),
+  ("?", :help),
+  ("help", :help),
+  ("q", :quit),
+  ("quit", :quit),
+]
+
+// A line is a command only if it's one of those, but for capitals, spaces and tabs.
+fn meaning(line: [u8]) -> Command? {
+  var tidy = List<u8>(), has_gap = false
+  for byte in line {
+    if byte is ' ' | '\t' {
+      has_gap = not tidy.is_empty()
+    } else {
+      if has_gap { tidy.push(' ') }
+      tidy.push(if byte is 'A'..='Z' { byte - 'A' + 'a' } else { byte })
+      has_gap = false
+    }
+  }
+
+  commands.first_where(((spelling, _)) => spelling.bytes == tidy)?.1
+}
+
+fn misread(lines: [List<u8>]) -> List<List<u8>> {
+  lines.filter(line => parse(line) != meaning(line))
+}
+
+test "one key too many, too few or wrong in a command is refused, unless that spells a command" {
+  var lines = List<List<u8>>()
+  for (spelling, _) in commands {
+    for at in 0..=spelling.size {
+      for dropped in 0..=min(1, spelling.size - at) {
+        (start, end) = (spelling.bytes[..at], spelling.bytes[at + dropped..])
+        lines.push(concat([start, end]))
+        for key in 0..256 { lines.push(concat([start, [u8(key)], end])) }
+      }
+    }
+  }
+
+  expect misread(lines) == []
+}
+
+test "two commands on one line are refused" {
+  spellings = commands.map(command => command.0)
+  lines = spellings.flat_map(first => spellings.map(second => concat([first, " ", second])))
+  expect misread(lines) == []
+}
+
+test "any line at all means just what it spells" (line: List<u8>) {
+  expect parse(line) == meaning(line)
+}
