@@ -31,6 +31,9 @@ fn burst(word: Str) -> Command? {
 
 // Returns none for a line that isn't a command.
 pub fn parse(line: [u8]) -> Command? {
+  // `words` skips some control keys, such as Ctrl-L, and a line with no words holds.
+  if line.any(byte => byte < ' ' and byte != '\t') { return none }
+
   text = (try line.utf8()).lower_ascii()
   match text.words().list() {
     [] | ["h" | "hold"] => :play(:hold)
