@@ -80,11 +80,20 @@ test "quitting or ending the input leaves the game, and only then is the seed sh
   })
 }
 
+// The seed that a game gives in its last line.
+fn seed_in(text: Str) -> Int {
+  seed = text.cut_text("use --seed ").1?.strip_suffix(".\n")?.to_int()
+  seed else panic("it ends with the seed")
+}
+
+test "a new game's seed can't be found by trying the first million" with scenarios {
+  on_machine(() => { expect seed_in(run_command("").stdout) >= 1_000_000 })
+}
+
 test "the seed is in no line but the last, whether you chose it or not" with scenarios {
   on_machine(() => {
     text = run_command(each("", "--seed 987654"), input: each("help\nq\n", "\n".repeat(31))).stdout
-    seed = text.cut_text("use --seed ").1?.strip_suffix(".\n") else panic("it ends with the seed")
-    expect seed.to_int() is not none and text.count(seed) == 1
+    expect text.count("{seed_in(text)}") == 1
   })
 }
 
