@@ -78,6 +78,15 @@ test "whatever is played, the dealt weather comes and every seed is counted" (
   expect played == 4 * 7 * 4
 }
 
+// If some of them didn't count, there would be fewer seeds for a cheat to try.
+test "each bit of the seed changes every week" (seed: Int) {
+  season = Game.deal(seed).season
+  for bit in 0..63 {
+    other = Game.deal(seed ^ (1 << bit)).season
+    for week in 0..4 { expect other[week] != season[week] }
+  }
+}
+
 const deals = 1600
 
 fn many_seasons() -> List<[Week; 4]> { List.filled_by(deals, seed => Game.deal(seed).season) }

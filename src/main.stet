@@ -129,6 +129,12 @@ fn play_season(edit session: Session) uses Console, Stdin, files.read {
 }
 
 fn main() -> u8 {
+  // Unless you chose it, the seed is one of too many to try against the cards that you've seen.
+  claim before Game.deal(dealt_from) {
+    (last cli.read<Options> returned given and given.seed == dealt_from)
+      or (last Random.below(count) returned drawn and drawn == dealt_from and count >= 1 << 59)
+  }
+
   options = cli.read<Options>("wind") catch e { return cli.report(e) }
   seed = options.seed else Random.below(1_000_000)
   var session = Session.new(Game.deal(seed))
