@@ -29,5 +29,6 @@ The game's help has the main rules. These are the rest.
 - Trees that tie on points share the season.
 - In the week's scores, a list of clearings that's too long for 80 columns goes on under its first.
 - The rivals' hunches start afresh each week, so they don't learn that you bluff.
-- The seed is printed only when the game ends or you leave, since it gives away the weather.
+- The seed is printed only when the game ends or you leave, since it gives away the weather. A new
+  game's has up to 18 digits, so that it can't be found by trying seeds against the cards so far.
 - The end of the input is the same as `quit`, and exits with 0. A game isn't saved.

@@ -136,7 +136,7 @@ fn main() -> u8 {
   }
 
   options = cli.read<Options>("wind") catch e { return cli.report(e) }
-  seed = options.seed else Random.below(1_000_000)
+  seed = options.seed else Random.below(1_000_000_000_000_000_000)
   var session = Session.new(Game.deal(seed))
   play_season(edit session) catch e {
     match e {

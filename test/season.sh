@@ -26,7 +26,7 @@ seed=$(sed -n 's/^To play this weather again, use --seed \(.*\)\.$/\1/p' first)
 "$PROGRAM" --seed "$seed" < moves > again
 cmp first again
 
-# Without a seed the weather is new. Three games share one by chance once in a million million.
+# Without a seed the weather is new.
 test "$(for _ in 1 2 3; do "$PROGRAM" < /dev/null | tail -n 1; done | sort -u | wc -l)" -gt 1
 
 # A huge line and bytes that aren't text are just mistakes.
