@@ -48,7 +48,11 @@ pub fn Board.tree_that_saw(self, day: Day) -> Tree? {
   Tree.all.first_where(tree => @day_seen_by(tree) == day)
 }
 
-pub fn Board.ripe_pods(self, tree: Tree) -> List<PodSize> { @crop.ripe_pods(tree, @week) }
+pub fn Board.ripe_pods(self, tree: Tree) -> List<PodSize> {
+  claim every size: PodSize { result.has(size) == @allows(tree, :burst(size)) }
+
+  @crop.ripe_pods(tree, @week)
+}
 
 // A tree may always hold, and may burst any of this week's pods that's still shut.
 pub spec fn Board.allows(self, tree: Tree, move: Move) -> Bool {

@@ -41,6 +41,13 @@ fn ask(edit input: io.Reader, prompt: Str, allowed: [Move]) -> Move {
     last io.Reader.read_line returned none or last commands.parse returned some(:quit)
   }
 
+  // Once a line has asked for a move that's allowed, no other is read.
+  claim before io.Reader.read_line {
+    every io.Reader.read_line returned typed {
+      not (typed is some(line) and commands.parse(line) is some(:play(move)) and allowed.has(move))
+    }
+  }
+
   loop {
     Console.print(prompt)
     line = input.read_line() else fail PlayerLeft {}
@@ -57,10 +64,16 @@ fn ask(edit input: io.Reader, prompt: Str, allowed: [Move]) -> Move {
 fn your_turn(edit session: Session, edit input: io.Reader) {
   require session.board().stage() == :turn(:you)
 
-  // You're offered only moves that the game accepts.
+  // You're offered all the moves that the game accepts, and no others.
   claim never fails board.NoSuchPod(_)
+  claim before ask(_, _, allowed) {
+    every move: Move {
+      allowed.has(move) == (old session).board().allows(:you, move)
+    }
+  }
 
-  // While you have a pod, nothing is played for you but what you typed.
+  // While you have a pod, you're asked once, and nothing is played for you but what you typed.
+  claim ask.calls.size <= 1
   claim before Session.play_yours(playing, move) {
     last ask returned typed and typed == move or playing.board().ripe_pods(:you).is_empty()
   }
