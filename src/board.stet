@@ -35,6 +35,17 @@ pub type Board {
 
   claim @past_cards.size == @day or (@day == 6 and @past_cards.size == 7)
 
+  // Today's turns have gone round in order from the first tree, and no later day has any.
+  claim every turn in @turns { turn.day <= @day }
+  claim {
+    moved = @turns.count(turn => turn.day == @day)
+    first = first_to_move(@seen_days, @day)
+    moved <= trees.count and every tree: Tree {
+      has_moved = (Int(tree) - Int(first)).floor_mod(trees.count) < moved
+      @turns.count(turn => turn.day == @day and turn.tree == tree) == if has_moved { 1 } else { 0 }
+    }
+  }
+
 pub fn Board.new(seen_days: SeenDays) -> Board {
   claim result.scores == [0, 0, 0, 0] and result.week == 0 and result.day == 0
   claim every pod in result.crop.pods { pod.place == :in_pod }
@@ -75,14 +86,29 @@ pub fn Board.winners(self) -> List<Tree> {
 
 // The tree whose day comes soonest goes first, so that the others can read its move before they
 // make theirs.
-fn Board.first_today(self) -> Tree {
-  soonest = Tree.all.min_by(tree => (@day_seen_by(tree) - @day).floor_mod(weather.days_per_week))
+fn first_to_move(seen_days: SeenDays, today: Day) -> Tree {
+  soonest = Tree.all.min_by(tree => (seen_days[Int(tree)] - today).floor_mod(weather.days_per_week))
   soonest else panic("there are four trees")
+}
+
+spec fn Board.turns_today(self, tree: Tree) -> Int {
+  @turns.count(turn => turn.day == @day and turn.tree == tree)
 }
 
 pub fn Board.stage(self) -> Stage {
   claim (result == :next_week) == (@past_cards.size == 7 and @week < 3)
   claim (result == :game_over) == (@past_cards.size == 7 and @week == 3)
+
+  // No tree moves twice in a day, and the gust waits for them all.
+  claim if result is :turn(tree) { @turns_today(tree) == 0 }
+  claim if result == :gust {
+    every tree: Tree { @turns_today(tree) == 1 }
+  }
+
+  // Nobody moves before a tree that has seen today's card.
+  claim if result is :turn(tree) and @day_seen_by(tree) != @day and @seen_days.has(@day) {
+    any seer: Tree { @day_seen_by(seer) == @day and @turns_today(seer) == 1 }
+  }
 
   if @past_cards.size == weather.days_per_week {
     return if @week == seeds.weeks_per_season - 1 { :game_over } else { :next_week }
@@ -90,7 +116,7 @@ pub fn Board.stage(self) -> Stage {
 
   moved = @turns.count(turn => turn.day == @day)
   if moved == trees.count { return :gust }
-  :turn(trees.in_order[(Int(@first_today()) + moved) % trees.count])
+  :turn(trees.in_order[(Int(first_to_move(@seen_days, @day)) + moved) % trees.count])
 }
 
 // Makes a move for the tree whose turn it is.
