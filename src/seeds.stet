@@ -37,6 +37,12 @@ pub type Crop { pub readonly pods: List<Pod> }
 
 pub fn Crop.new() -> Crop {
   claim every pod in result.pods { pod.place == :in_pod }
+  claim result.pods.size == 48
+  claim every tree: Tree {
+    every week: WeekNumber {
+      every size: PodSize { result.pods.has(Pod { tree, week, size, place: :in_pod }) }
+    }
+  }
 
   var pods = List<Pod>()
   for week in 0..weeks_per_season {
