@@ -3,6 +3,7 @@
 
 const names = ["You", "Ceiba", "Randu", "Onyina"]
 const days = ["Monday", "Tuesday", "Wednesday", "Thursday", "Friday", "Saturday", "Sunday"]
+const clearings = ["Anthill", "Burn", "Camp", "Delta", "Estuary", "Ford"]
 const worths = [10, 12, 4, 6, 8, 6]
 const map = ["..aa.bb", ".aa.bbb", "...c.b.", "dd...ee", "d....e.", "..ff...", ".ff...."]
 
@@ -19,12 +20,14 @@ type Referee {
   gusts: Int = 0,
   scores: [Int; 4] = [0; 4],
 
-  // This week's pods that have burst, as (tree, seeds), and the card that you were shown.
-  burst: Set<(Int, Int)> = Set(),
+  // This week's bursts, as seeds by tree and day, its cards so far, and the one you were shown.
+  burst: [[Int; 7]; 4] = [[0; 7]; 4],
+  cards: List<Text> = [],
   your_card: Text = "",
   seen_days: [Int; 4] = [0; 4],
 
-  // The trees that have still to move today, in order.
+  // Today's order of turns, and the trees that have still to move.
+  order: List<Int> = [],
   waiting: List<Int> = [],
 
   score_lines: Int = 0,
@@ -71,7 +74,7 @@ fn Referee.points(self, tree: Int) -> Int {
 fn Referee.today(self) -> Int { @gusts % 7 }
 
 fn Referee.shut_pods(self, tree: Int) -> List<Int> {
-  [2, 3, 5].filter(size => not @burst.has((tree, size)))
+  [2, 3, 5].filter(size => not @burst[tree].has(size))
 }
 
 fn Referee.see_who_sees(edit self, line: Str) {
@@ -89,7 +92,8 @@ fn Referee.see_dawn(edit self, line: Str) {
   expect line == "-- {days[@today()]} --"
   first =
     List.filled_by(7, wait => (@today() + wait) % 7).filter_map(day => @seen_days.find(day))[0]
-  @waiting = List.filled_by(4, at => (first + at) % 4).filter(tree => @shut_pods(tree).size > 0)
+  @order = List.filled_by(4, at => (first + at) % 4)
+  @waiting = @order.filter(tree => @shut_pods(tree).size > 0)
 }
 
 fn Referee.see_prompt(self, day: Str, offer: Str) {
@@ -97,23 +101,50 @@ fn Referee.see_prompt(self, day: Str, offer: Str) {
   expect offer.words().filter_map(word => word.trim_chars(",").to_int()) == @shut_pods(0)
 }
 
-fn Referee.see_move(edit self, tree: Int, seeds: Int?) {
+fn Referee.see_move(edit self, line: Str, tree: Int, seeds: Int?) {
   expect @waiting.first() == tree
+  expect line.contains("has seen today's card") == (tree != 0 and @seen_days[tree] == @today())
   @waiting.remove(0)
   some(size) = seeds else return
   expect @shut_pods(tree).has(size)
-  @burst.add((tree, size))
+  expect line.contains(" follow") == @burst.any(by_day => by_day[@today()] > 0)
+  @burst[tree][@today()] = size
   @in_pods -= size
   @aloft.push(Cloud { tree, seeds: size })
 }
 
-fn Referee.see_gust(edit self, day: Str, card: Str) {
+// Where a cloud has got to, as its square and in words. All that leave the map are told together.
+fn fate_of(cloud: Cloud, rains: Bool) -> (Int, Int, Text) {
+  if not is_on_map(cloud.x, cloud.y) { return (-1, -1, "blow off the map") }
+  ground = match clearing_at(cloud.x, cloud.y) {
+    some(clearing) => clearings[clearing]
+    none => if cloud.x == 3 and cloud.y == 3 { "grove" } else { "forest" }
+  }
+
+  (cloud.x, cloud.y, "{if rains { "fall in" } else { "drift over" }} the {ground}")
+}
+
+fn check_clouds(clouds: [Cloud], rains: Bool, told: [Str]) {
+  fates = Set.of(clouds.map(cloud => fate_of(cloud, rains)))
+  expect told.size == fates.size
+  for fate in fates {
+    here = clouds.filter(cloud => fate_of(cloud, rains) == fate)
+    counts = List.filled_by(4, tree => here.filter(it => it.tree == tree).sum(it => it.seeds))
+    owners =
+      [0, 1, 2, 3].filter(tree => counts[tree] > 0).map(tree => "{names[tree]} {counts[tree]}")
+    expect told.has("  {counts.sum()} seeds {fate.2} ({owners.join(", ")}).")
+  }
+}
+
+fn Referee.see_gust(edit self, day: Str, card: Str, told: [Str]) {
   expect day == days[@today()] and @waiting.is_empty()
   expect @today() != @seen_days[0] or card == @your_card
 
   gust = gust_of(card)
-  for cloud in replace(edit @aloft, []) {
-    moved = Cloud { ..cloud, x: cloud.x + gust.dx, y: cloud.y + gust.dy }
+  blown = @aloft.map(cloud => Cloud { ..cloud, x: cloud.x + gust.dx, y: cloud.y + gust.dy })
+  check_clouds(blown, gust.rains, told)
+  @aloft.clear()
+  for moved in blown {
     if not is_on_map(moved.x, moved.y) {
       @lost += moved.seeds
     } else if gust.rains {
@@ -124,10 +155,10 @@ fn Referee.see_gust(edit self, day: Str, card: Str) {
   }
 
   @gusts += 1
+  @cards.push(card)
   if day == "Sunday" {
     expect @aloft.is_empty()
     for tree in 0..4 { @scores[tree] += @points(tree) }
-    @burst = Set()
   }
 }
 
@@ -207,6 +238,52 @@ fn Referee.see_map(self, lines: [Str]) {
   }
 }
 
+// Such as "N2 rain", for "a gust 2 squares north, then rain."
+fn in_short(card: Str) -> Text {
+  words = card.words().list()
+  "{words[4][..1].upper_ascii()}{words[2]} {if gust_of(card).rains { "rain" } else { "dry" }}"
+}
+
+fn Referee.weather_cell(self, day: Int) -> Text {
+  if day < @cards.size { return in_short(@cards[day]) }
+  if day == @seen_days[0] { return in_short(@your_card) }
+  if day == 6 { "?? rain" } else { "?" }
+}
+
+// A calendar is drawn on your turn, or when the week is over.
+fn Referee.move_cell(self, tree: Int, day: Int) -> Text {
+  is_before_you = @order.split_where(other => other == 0)[0].has(tree)
+  has_moved = day < @cards.size or (day == @cards.size and is_before_you)
+  mark = if @burst[tree][day] > 0 { "{@burst[tree][day]}" } else if has_moved { "-" } else { " " }
+  if day == @seen_days[tree] { "[{mark}]" } else { " {mark}" }
+}
+
+fn in_columns(cells: [Text]) -> Text { cells.map(cell => cell.pad_end(9)).join("").trim_end() }
+
+// The calendar's row for the weather, and then one for each tree.
+fn Referee.see_calendar(self, rows: [Str]) {
+  expect rows[0] == in_columns(["Weather"] + List.filled_by(7, day => @weather_cell(day)))
+  for tree, name in names {
+    pods = @shut_pods(tree).map(size => "{size}").join(" ")
+    moves = List.filled_by(7, day => @move_cell(tree, day))
+    expect rows[tree + 1] == in_columns(["{name}"] + moves + [pods])
+  }
+}
+
+// `listed` is such as "Anthill 10, Burn 6 (tied)", with any spacing.
+fn Referee.see_clearings_held(self, tree: Int, listed: Str) {
+  var held = List<Text>()
+  for clearing, name in clearings {
+    holders = @holders(clearing)
+    if not holders.has(tree) { continue }
+    held.push(
+      "{name} {worths[clearing] / holders.size}{if holders.size > 1 { " (tied)" } else { "" }}"
+    )
+  }
+
+  expect listed.words().list().join(" ") == held.join(", ")
+}
+
 fn Referee.see_result(edit self, line: Str) {
   best = @scores.max() else panic("there are four trees")
   for tree, name in names { expect line.contains(name) == (@scores[tree] == best) }
@@ -214,11 +291,15 @@ fn Referee.see_result(edit self, line: Str) {
   @has_ended = true
 }
 
-fn Referee.see(edit self, line: Str) {
+// `below` is the indented lines that go on from this one.
+fn Referee.see(edit self, line: Str, below: [Str]) {
   words = line.words().list()
   who = names.find_where(name => line.starts_with(name))
   if line.cut_text(" brings ") is (day, some(card)) {
-    @see_gust(day, card)
+    @see_gust(day, card, below)
+  } else if line.starts_with("======== Week ") {
+    @burst = [[0; 7]; 4]
+    @cards.clear()
   } else if words is [_, "see" | "sees", ..] and who is not none {
     @see_who_sees(line)
   } else if line.starts_with("-- ") {
@@ -228,11 +309,12 @@ fn Referee.see(edit self, line: Str) {
   } else if line.contains(" the season with ") {
     @see_result(line)
   } else if who is some(tree) and line.contains(" a pod of ") {
-    @see_move(tree, number(words[words.size - 1]))
+    @see_move(line, tree, number(words[words.size - 1]))
   } else if who is some(tree) and words.last() is some("hold." | "holds.") {
-    @see_move(tree, none)
+    @see_move(line, tree, none)
   } else if who is some(tree) and words is [_, score, gained, ..] and gained.starts_with("+") {
     expect number(score) == @scores[tree] and number(gained) == @points(tree)
+    @see_clearings_held(tree, (words[3..] + below).join(" "))
     @score_lines += 1
   } else if line.starts_with("Seeds: ") {
     expect line
@@ -248,7 +330,10 @@ pub fn check_season(printed: Str) {
   for at, line in lines {
     expect line.size <= 80
     if line.starts_with("Seeds: ") { referee.see_map(lines[at - 9..at]) }
-    if not line.starts_with("  ") { referee.see(line) }
+    if line.starts_with("Weather ") { referee.see_calendar(lines[at..at + 5]) }
+    if line.starts_with("  ") { continue }
+    rest = lines[at + 1..]
+    referee.see(line, rest[..rest.find_where(next => not next.starts_with("  ")) else rest.size])
   }
 
   expect referee.gusts == 28 and referee.score_lines == 16 and referee.has_ended
