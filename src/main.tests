@@ -141,10 +141,10 @@ test "the usage fits in 80 columns, and so does a season in which Onyina holds f
   })
 }
 
-// What's printed when this weather is played with these lines.
-fn lines_for(season: [Week; 4], input: Str) -> List<Text> {
+// What's printed when this game is played with these lines.
+fn lines_for(game: Game, input: Str) -> List<Text> {
   var lines = List<Text>()
-  scenarios.run(() => play_to_the_end(season), autostart: false, () => {
+  scenarios.run(() => play_to_the_end(game), autostart: false, () => {
     result = run_command("", input: input)
     expect result.exit_code == 0
     lines = result.stdout.lines().map(line => "{line}")
@@ -153,10 +153,24 @@ fn lines_for(season: [Week; 4], input: Str) -> List<Text> {
   lines
 }
 
-fn play_to_the_end(season: [Week; 4]) -> u8 {
-  var session = Session.new(Game.new(season))
+fn play_to_the_end(game: Game) -> u8 {
+  var session = Session.new(game)
   play_season(edit session) catch _ { return 1 }
   0
+}
+
+test "main, which holds the seed, adds nothing to a game but its last line" with scenarios {
+  input = "\n".repeat(31)
+  var printed = ""
+  on_machine(() => {
+    result = run_command(each("", "--seed 3"), input: input)
+    expect result.stderr == ""
+    printed = result.stdout
+  })
+
+  seed = seed_in(printed)
+  played = lines_for(Game.deal(seed), input).join("\n")
+  expect printed == "{played}\nTo play this weather again, use --seed {seed}.\n"
 }
 
 // A card that differs in every way that the rules allow.
@@ -185,7 +199,7 @@ test "a card changes nothing that's printed until it blows, but the moves of a r
   }
 
   input = "\n3\n\n\n5\n\n\n\n".repeat(4)
-  printed = lines_for(season, input)
+  printed = lines_for(Game.new(season), input)
   for week in 0..4 {
     for day in 0..7 {
       var changed = copy season
@@ -193,7 +207,7 @@ test "a card changes nothing that's printed until it blows, but the moves of a r
       seer = Tree.all.first_where(tree => seen_days[week][Int(tree)] == day)
 
       // You're shown your own card, so all that it has to leave alone is the play.
-      [before, after] = [printed, lines_for(changed, input)].map(lines => {
+      [before, after] = [printed, lines_for(Game.new(changed), input)].map(lines => {
         lines.filter(line => seer != :you or is_move(line) or line.contains(" brings a gust "))
       }) else panic("there are two games")
 
