@@ -41,6 +41,9 @@ pub fn Game.new(season: [Week; weeks_per_season]) -> Game {
 }
 
 pub fn Game.deal(seed: Int) -> Game {
+  // Dealing from part of the seed would leave a cheat fewer to try.
+  claim before random.new(used) { used == seed }
+
   var rng = random.new(seed)
   var season = [weather.deal(edit rng); weeks_per_season]
   for week in 1..weeks_per_season { season[week] = weather.deal(edit rng) }

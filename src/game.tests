@@ -78,7 +78,6 @@ test "whatever is played, the dealt weather comes and every seed is counted" (
   expect played == 4 * 7 * 4
 }
 
-// If some of them didn't count, there would be fewer seeds for a cheat to try.
 test "each bit of the seed changes every week" (seed: Int) {
   season = Game.deal(seed).season
   for bit in 0..63 {
