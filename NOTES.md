@@ -7,6 +7,10 @@ The spec is a short brief. These are the readings that were chosen.
   something to read in a tree's timing.
 - **How long is a game?** Four weeks. Seeds stay on the ground, and count again each week.
 - **What of seeds that are in the air when a week ends?** There are none: Sunday always rains.
+- **Should leaving ask first?** It doesn't. `q` ends the season at once, and it's the key below `2`.
+- **Should Ctrl-C print the seed?** It doesn't, so that game's weather can't be played again.
+- **Should a rival stop waiting for a clue from a tree that has no pods left?** It doesn't stop.
+  That changes some of its moves, but costs it too few points to measure in 1,500 seasons.
 
 ## Rules that must always hold
 1. Every seed is in a pod, in the air, on the ground or off the map, and the total never changes.
@@ -31,4 +35,6 @@ The game's help has the main rules. These are the rest.
 - The rivals' hunches start afresh each week, so they don't learn that you bluff.
 - The seed is printed only when the game ends or you leave, since it gives away the weather. A new
   game's has up to 18 digits, so that it can't be found by trying seeds against the cards so far.
+- `hold`, `b 5`, `burst 5`, `?` and `q` work too. Capitals, spaces and tabs make no difference, so a
+  line of only spaces holds. A line with any other control key in it is a mistake.
 - The end of the input is the same as `quit`, and exits with 0. A game isn't saved.

@@ -43,11 +43,13 @@ Ceiba follows with a pod of 5.
 - **Seeds.** Every seed is in a pod, in the air, on the ground or off the map, and there are
   always 160. A burst puts the mover's own pod in the air above the grove, and moves no other. A
   gust moves every airborne seed just as its card says, and rain drops it. Seeds that are down or
-  off the map never move again, and none is in the air when a week is scored. Which pods a tree
-  starts with is only tested.
+  off the map never move again, and none is in the air when a week is scored. Each tree starts with
+  one pod of each size for each week.
 - **Weather.** No move changes it, none is dealt once play has begun, and each day's gust is the
   card that was dealt for it. A dealt week gives no two trees the same day. That the deal is fair is
   only tested.
+- **Turns.** Each tree has just one turn before each gust, and goes first on the day that it has
+  seen. Who goes first on other days is only tested.
 - **Scores.** They start at 0 and change only on Sunday night. Each clearing then pays the tree with
   the most seeds on its ground, shares a tie, and never pays more than it's worth. That covers
   counting the seeds and adding up the clearings. The winners are just the trees with the top score.
@@ -55,26 +57,28 @@ Ceiba follows with a pod of 5.
   and hunches that are worked out from public moves.
 - **Nor do you.** The view that the terminal is given has your card, and the map, odds and calendar
   on your turn don't depend on any card you haven't seen. Nothing else in the program can ask for a
-  tree's view, except to play a rival's turn. These proofs stop at the views: `main` holds the seed,
-  and src/game.stet the cards, and that neither gives them away by another route is only tested.
+  tree's view, except to play a rival's turn. Unless you choose the seed, it's one of too many to
+  try. These proofs stop at the views: `main` holds the seed, and src/game.stet the cards, and that
+  neither gives them away by another route is only tested.
 - **Moves.** While you have a pod, the only move that's played for you is the one that your last
   line asked for, and a line that isn't understood is never taken as leaving. What each line means
-  is only tested. A move is refused only if the tree has no such pod left, and then nothing in the
-  game changes. No move that a rival picks, or that you're offered, is refused.
+  is only tested. The prompt takes every move that the rules allow. A move is refused only if the
+  tree has no such pod left, and then nothing in the game changes. No rival's move is refused.
 
 The proofs are about the game's values, and not the text that's printed from them. They don't show
 that the program never panics.
 
 ## What's checked at run time
-Turns, gusts and weeks come in order, and Sunday's card has rain. If not, the program panics.
+Nothing is played out of its turn, and Sunday's card has rain. If not, the program panics.
 
 ## What's only tested
 - **What's printed.** A referee that shares no code with the game follows whole printed seasons. It
-  checks the order of turns, the pods on offer, and every map, chance, count, score and winner. The
-  calendar and the wording are tested by examples.
+  checks the order of turns, the pods on offer, and every map, calendar, chance, count, score and
+  winner, and where seeds are said to drift and fall. The other wording is tested by examples.
+- **What's typed.** Every line that's one key away from a command is refused, unless it spells one.
 - **That nothing printed gives a card away.** Each of a season's 28 cards is changed in turn. The
   first line to differ has to be its gust, or a move by the rival who saw it. For your own cards,
-  only moves and gusts are compared. The seed is in no line but the last.
+  only moves and gusts are compared. `main`, which holds the seed, prints only the last line.
 - **80 columns.** This is tested on the longest scores and sentences, and on hundreds of seasons.
 - **The deal.** Over 1,600 seasons, each day is drawn fairly, no two days match more or less than by
   chance, and no week comes twice. The odds match what happens in 4,000 dealt weeks.
