@@ -78,7 +78,8 @@ Nothing is played out of its turn, and Sunday's card has rain. If not, the progr
 - **What's typed.** Every line that's one key away from a command is refused, unless it spells one.
 - **That nothing printed gives a card away.** Each of a season's 28 cards is changed in turn. The
   first line to differ has to be its gust, or a move by the rival who saw it. For your own cards,
-  only moves and gusts are compared. `main`, which holds the seed, prints only the last line.
+  only moves and gusts are compared. The seed is in no line but the last, which is all that `main`
+  adds to a game.
 - **80 columns.** This is tested on the longest scores and sentences, and on hundreds of seasons.
 - **The deal.** Over 1,600 seasons, each day is drawn fairly, no two days match more or less than by
   chance, and no week comes twice. The odds match what happens in 4,000 dealt weeks.
