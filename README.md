@@ -13,6 +13,9 @@ for a bluff.
 Type `2`, `3` or `5` to burst the pod with that many seeds, `h` or just Enter to hold, `help` or
 `quit`. The game prints its full rules as it starts. It lasts four weeks, and needs 80 columns.
 
+To leave early with the seed, so that you can play the same weather again, type `quit`. Ctrl-C
+prints no seed.
+
 ```
 +------------- N -------------+  Clearing  Worth You Ceiba Randu Onyina  Odds
 |  ^^  ^^  a   a   ^^  b=  b= |  a Anthill    10   .     .     .      .   10%
