@@ -61,6 +61,45 @@ test "Ctrl-L, which clears the screen in a shell, doesn't cost you Sunday's turn
   })
 }
 
+const not_a_move = "That isn't a move. Type help for the rules, or quit.\n"
+const monday_prompt = "Monday: burst 2, 3 or 5, or hold (h)?\n"
+const week_prompt = "Press Enter for the next week.\n"
+
+test "q, the key below 2, is refused, and the game goes on as if you hadn't typed it"
+    with scenarios {
+  on_machine(() => {
+    prompt = "Tuesday: burst 2, 3 or 5, or hold (h)?\n"
+    clean = transcript("h\n5\nquit\n")
+    expect clean.count(prompt) == 1
+    expect transcript("h\nq\n5\nquit\n") == clean.replace(prompt, "{prompt}{not_a_move}{prompt}")
+  })
+}
+
+test "q is refused whatever its capitals or spaces" with scenarios {
+  on_machine(() => {
+    expect transcript("Q\n q \n5\n").contains("""
+      {monday_prompt}{not_a_move}{monday_prompt}{not_a_move}{monday_prompt}You burst a pod of 5.
+      Monday brings a gust 2 squares east, then rain.
+        5 seeds fall in the Estuary (You 5).
+      """)
+  })
+}
+
+test "q is refused between weeks" with scenarios {
+  on_machine(() => {
+    text = transcript("5\n3\n2\nq\n\n")
+    expect text.contains("{week_prompt}{not_a_move}{week_prompt}\n======== Week 2 of 4")
+  })
+}
+
+test "QUIT leaves at once, and so does the end of the input after a q" with scenarios {
+  on_machine(() => {
+    expect transcript("QUIT\n5\n").ends_with("\n\n{monday_prompt}{farewell}")
+    expect transcript(each("q", "q\n"))
+      .ends_with("\n\n{monday_prompt}{not_a_move}{monday_prompt}{farewell}")
+  })
+}
+
 test "each of your pods can be burst on any day, up to Sunday" with scenarios {
   on_machine(() => {
     day = each(0..7)
