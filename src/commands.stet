@@ -31,6 +31,10 @@ fn burst(word: Str) -> Command? {
 
 // Returns none for a line that isn't a command.
 pub fn parse(line: [u8]) -> Command? {
+  // No line leaves the season but the word quit, in any capitals and with any blanks around it.
+  claim if result == :quit { line.lower_ascii().trim() == "quit".bytes }
+  claim if line.lower_ascii() == "quit".bytes { result == :quit }
+
   // `words` skips some control keys, such as Ctrl-L, and a line with no words holds.
   if line.any(byte => byte < ' ' and byte != '\t') { return none }
 

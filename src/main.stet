@@ -117,6 +117,8 @@ fn play_day(edit session: Session, edit input: io.Reader) {
 }
 
 fn play_week(edit session: Session, edit input: io.Reader) {
+  claim if succeeds { session.board().past_cards.size == weather.days_per_week }
+
   Console.print("\n{story.week_opens(session.your_view())}")
   for _ in 0..weather.days_per_week { play_day(edit session, edit input) }
   Console.print("\n{story.week_closes(session.your_view())}\n")
@@ -128,6 +130,13 @@ fn play_season(edit session: Session) uses Console, Stdin, files.read {
   claim never uses weather.deal
   claim never uses Game.new
   claim never uses Session.new
+
+  // A season is played to its end, unless you type quit or the input ends.
+  claim if succeeds { session.board().stage() == :game_over }
+  claim if fails PlayerLeft(_) {
+    last io.Reader.read_line returned none
+      or (last io.Reader.read_line returned some(line) and commands.parse(line) == :quit)
+  }
 
   var input = io.stdin()
   Console.print("WAITING FOR THE WIND\n\n{commands.help}")

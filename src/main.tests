@@ -284,3 +284,55 @@ test "a referee agrees with every turn, map, chance, score and winner that's pri
     referee.check_season(result.stdout)
   })
 }
+
+// The lines that play these days without a mistake. A pick that isn't allowed becomes a hold.
+fn lines_to_play(weeks: [[Typed; 7]; 4]) -> List<Text> {
+  var lines = List<Text>()
+  for picks in weeks {
+    var pods: List<Text> = ["2", "3", "5"]
+    for pick in picks {
+      if pods.is_empty() { break }
+      lines.push(if pods.any(pod => pod == pick.line) { pick.line } else { "" })
+      pods.retain(pod => pod != pick.line)
+    }
+
+    lines.push("")
+  }
+
+  lines
+}
+
+fn is_prompt(line: Str) -> Bool { line.ends_with(", or hold (h)?\n") or line == week_prompt }
+
+// The keys around 2, 3, 5 and h, and commands that are cut short or run on.
+const mistakes: List<Text> = [
+  "q", " Q\t", "w", "e", "t", "1", "4", "6", "g", "j", "2q", "qui", "quit 2", "burst", "b 4",
+]
+
+test "mistakes at every prompt of a season are each refused, and change nothing" (
+  seed: Int,
+  weeks: [[Typed; 7]; 4],
+) with scenarios {
+  set_time_limit(120s)
+  on_machine(() => {
+    moves = lines_to_play(weeks)
+    clean = run_command("--seed={seed}", input: "{moves.join("\n")}\n").stdout
+    expect clean.contains(" the season with ")
+
+    var input = "", expected = "", asked = 0
+    for printed in clean.lines() {
+      line = "{printed}\n"
+      expected.add(line)
+      if not is_prompt(line) { continue }
+      for mistake in mistakes {
+        input.add("{mistake}\n")
+        expected.add("{not_a_move}{line}")
+      }
+
+      input.add("{moves[asked]}\n")
+      asked += 1
+    }
+
+    expect run_command("--seed={seed}", input: input).stdout == expected
+  })
+}
