@@ -31,8 +31,8 @@ The game's help has the main rules. These are the rest.
 - A rival may go on waiting for a clue from a tree that has no pods left.
 - The seed is printed only when the game ends or you quit, since it gives away the weather. A new
   game's has up to 18 digits, so that it can't be found by trying seeds against the cards so far.
-- `hold`, `b 5`, `burst 5`, `?` and `q` work too. Capitals, spaces and tabs make no difference, so a
-  line of only spaces holds. A line with any other control key in it is a mistake.
+- `hold`, `b 5`, `burst 5` and `?` work too, but `q` is a mistake. Capitals, spaces and tabs make no
+  difference, so a line of only spaces holds. A line with any other control key in it is a mistake.
 - A line has no limit on its length.
 - `quit` and the end of the input leave at once, with no question asked, and exit with 0. A game
   isn't saved.

@@ -42,7 +42,7 @@ pub fn parse(line: [u8]) -> Command? {
   match text.words().list() {
     [] | ["h" | "hold"] => :play(:hold)
     ["?" | "help"] => :help
-    ["q" | "quit"] => :quit
+    ["quit"] => :quit
     [word] | ["b" | "burst", word] => burst(word)
     else => none
   }

@@ -131,7 +131,8 @@ test "a new game's seed can't be found by trying the first million" with scenari
 
 test "the seed is in no line but the last, whether you chose it or not" with scenarios {
   on_machine(() => {
-    text = run_command(each("", "--seed 987654"), input: each("help\nq\n", "\n".repeat(31))).stdout
+    text =
+      run_command(each("", "--seed 987654"), input: each("help\nquit\n", "\n".repeat(31))).stdout
     expect text.count("{seed_in(text)}") == 1
   })
 }
@@ -162,7 +163,7 @@ test "a prompt is shown before its answer is read" with scenarios {
       1s,
       () => process.stdout().ends_with("Tuesday: burst 3 or 5, or hold (h)?\n"),
     )
-    process.type_text("q\n")
+    process.type_text("quit\n")
     expect process.wait_for_exit(1s) == 0
   })
 }
