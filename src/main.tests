@@ -62,6 +62,8 @@ test "Ctrl-L, which clears the screen in a shell, doesn't cost you Sunday's turn
 }
 
 const not_a_move = "That isn't a move. Type help for the rules, or quit.\n"
+const no_such_pod = "You have no such pod to burst now.\n"
+const not_between_weeks = "No pod can burst between weeks.\n"
 const monday_prompt = "Monday: burst 2, 3 or 5, or hold (h)?\n"
 const week_prompt = "Press Enter for the next week.\n"
 
@@ -97,6 +99,31 @@ test "QUIT leaves at once, and so does the end of the input after a q" with scen
     expect transcript("QUIT\n5\n").ends_with("\n\n{monday_prompt}{farewell}")
     expect transcript(each("q", "q\n"))
       .ends_with("\n\n{monday_prompt}{not_a_move}{monday_prompt}{farewell}")
+  })
+}
+
+test "between weeks, you aren't told that you lack a pod which the calendar has just listed"
+    with scenarios {
+  on_machine(() => {
+    text = transcript("{"\n".repeat(7)}5\n\n")
+    expect text.contains("{week_prompt}{not_between_weeks}{week_prompt}\n======== Week 2 of 4")
+    expect text.ends_with("\n\n{monday_prompt}{farewell}")
+  })
+}
+
+test "between weeks, a pod that has burst gets the same answer, and 4 still isn't a move"
+    with scenarios {
+  on_machine(() => {
+    expect transcript("5\n3\n2\nburst 2\n4\n").ends_with(
+      "\n\n{week_prompt}{not_between_weeks}{week_prompt}{not_a_move}{week_prompt}{farewell}"
+    )
+  })
+}
+
+test "on your turn, you're told that you no longer have a pod that has burst" with scenarios {
+  on_machine(() => {
+    prompt = "Tuesday: burst 2 or 3, or hold (h)?\n"
+    expect transcript("5\n5\n").ends_with("\n\n{prompt}{no_such_pod}{prompt}{farewell}")
   })
 }
 
