@@ -337,7 +337,20 @@ const mistakes: List<Text> = [
   "q", " Q\t", "w", "e", "t", "1", "4", "6", "g", "j", "2q", "qui", "quit 2", "burst", "b 4",
 ]
 
-test "mistakes at every prompt of a season are each refused, and change nothing" (
+// Lines that this prompt has to refuse, each with the reason that it has to give.
+fn refusals_at(prompt: Str) -> List<(Text, Text)> {
+  var refusals = List<(Text, Text)>()
+  for mistake in mistakes { refusals.push((mistake, not_a_move)) }
+  for size in [2, 3, 5] {
+    if prompt.contains("{size}") { continue }
+    reason = if prompt == week_prompt { not_between_weeks } else { no_such_pod }
+    for line in ["{size}", "b {size}", " BURST\t{size}"] { refusals.push((line, reason)) }
+  }
+
+  refusals
+}
+
+test "at every prompt of a season, a wrong line is told the right reason, and changes nothing" (
   seed: Int,
   weeks: [[Typed; 7]; 4],
 ) with scenarios {
@@ -352,9 +365,9 @@ test "mistakes at every prompt of a season are each refused, and change nothing"
       line = "{printed}\n"
       expected.add(line)
       if not is_prompt(line) { continue }
-      for mistake in mistakes {
-        input.add("{mistake}\n")
-        expected.add("{not_a_move}{line}")
+      for (wrong, reason) in refusals_at(line) {
+        input.add("{wrong}\n")
+        expected.add("{reason}{line}")
       }
 
       input.add("{moves[asked]}\n")
@@ -362,5 +375,13 @@ test "mistakes at every prompt of a season are each refused, and change nothing"
     }
 
     expect run_command("--seed={seed}", input: input).stdout == expected
+  })
+}
+
+test "no pod can burst between weeks, whichever you have left" with scenarios {
+  on_machine(() => {
+    week = "\n\n\n\n{each("", "2")}\n{each("", "3")}\n{each("", "5")}\n"
+    refused = "{not_between_weeks}{week_prompt}".repeat(3)
+    expect transcript("{week}2\n3\n5\n").ends_with("\n\n{week_prompt}{refused}{farewell}")
   })
 }
