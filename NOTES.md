@@ -33,6 +33,8 @@ The game's help has the main rules. These are the rest.
   game's has up to 18 digits, so that it can't be found by trying seeds against the cards so far.
 - `hold`, `b 5`, `burst 5` and `?` work too, but `q` is a mistake. Capitals, spaces and tabs make no
   difference, so a line of only spaces holds. A line with any other control key in it is a mistake.
+- Between weeks, a burst of 2, 3 or 5 gets "No pod can burst between weeks.", whichever pods are
+  left, and the prompt comes again.
 - A line has no limit on its length.
 - `quit` and the end of the input leave at once, with no question asked, and exit with 0. A game
   isn't saved.

@@ -28,8 +28,8 @@ claim never uses Session.play_yours except [your_turn]
 // The player has quit, or the input has ended.
 type PlayerLeft {}
 
-// Prints the prompt until the player types a move that's allowed.
-fn ask(edit input: io.Reader, prompt: Str, allowed: [Move]) -> Move {
+// Prints the prompt until the player types a move that's allowed. Any other move gets the refusal.
+fn ask(edit input: io.Reader, prompt: Str, allowed: [Move], refusal: Str) -> Move {
   claim if succeeds { allowed.has(result) }
 
   // The move is what the last line asked for, and no mistake ends the game.
@@ -53,7 +53,7 @@ fn ask(edit input: io.Reader, prompt: Str, allowed: [Move]) -> Move {
     line = input.read_line() else fail PlayerLeft {}
     match commands.parse(line) {
       some(:play(move)) if allowed.has(move) => return move
-      some(:play(_)) => Console.print("You have no such pod to burst now.")
+      some(:play(_)) => Console.print(refusal)
       some(:help) => Console.print("\n{commands.help}\n")
       some(:quit) => fail PlayerLeft {}
       none => Console.print("That isn't a move. Type help for the rules, or quit.")
@@ -66,7 +66,7 @@ fn your_turn(edit session: Session, edit input: io.Reader) {
 
   // You're offered all the moves that the game accepts, and no others.
   claim never fails board.NoSuchPod(_)
-  claim before ask(_, _, allowed) {
+  claim before ask(_, _, allowed, _) {
     every move: Move {
       allowed.has(move) == (old session).board().allows(:you, move)
     }
@@ -86,7 +86,8 @@ fn your_turn(edit session: Session, edit input: io.Reader) {
   Console.print("\n{screen.position(view)}\n")
   sizes = story.listed(pods.map(size => "{size.seeds}"), "or")
   prompt = "{screen.day_name(today)}: burst {sizes}, or hold (h)?"
-  move = ask(edit input, prompt, pods.map(size => Move.burst(size)) + [Move.hold])
+  moves = pods.map(size => Move.burst(size)) + [Move.hold]
+  move = ask(edit input, prompt, moves, "You have no such pod to burst now.")
 
   before = copy session.hunches
   Console.print(story.move_made(view.board, :you, move))
@@ -142,7 +143,12 @@ fn play_season(edit session: Session) uses Console, Stdin, files.read {
   Console.print("WAITING FOR THE WIND\n\n{commands.help}")
   play_week(edit session, edit input)
   while session.board().stage() == :next_week {
-    _ = ask(edit input, "Press Enter for the next week.", [:hold])
+    _ = ask(
+      edit input,
+      "Press Enter for the next week.",
+      [:hold],
+      "No pod can burst between weeks.",
+    )
     session.start_next_week()
     play_week(edit session, edit input)
   }
