@@ -64,9 +64,12 @@ Ceiba follows with a pod of 5.
   try. These proofs stop at the views: `main` holds the seed, and src/game.stet the cards, and that
   neither gives them away by another route is only tested.
 - **Moves.** While you have a pod, the only move that's played for you is the one that your last
-  line asked for, and a line that isn't understood is never taken as leaving. What each line means
-  is only tested. The prompt takes every move that the rules allow. A move is refused only if the
-  tree has no such pod left, and then nothing in the game changes. No rival's move is refused.
+  line asked for. Which move a line asks for is only tested. On your turn, the prompt takes every
+  move that the rules allow. The game refuses a move only if the tree has no such pod left, and then
+  nothing in it changes. No rival's move is refused.
+- **Leaving.** No line leaves a season but the word `quit`, whatever its capitals or the blanks
+  around it. Short of that, a season is played to its end unless the input ends or can't be read.
+  That `quit` leaves at once is only tested.
 
 The proofs are about the game's values, and not the text that's printed from them. They don't show
 that the program never panics.
@@ -79,6 +82,8 @@ Nothing is played out of its turn, and Sunday's card has rain. If not, the progr
   checks the order of turns, the pods on offer, and every map, calendar, chance, count, score and
   winner, and where seeds are said to drift and fall. The other wording is tested by examples.
 - **What's typed.** Every line that's one key away from a command is refused, unless it spells one.
+  Wrong lines are typed at every prompt of whole seasons, between weeks too. Each has to get the
+  right reason and the same prompt, and leave the rest of the output as it was.
 - **That nothing printed gives a card away.** Each of a season's 28 cards is changed in turn. The
   first line to differ has to be its gust, or a move by the rival who saw it. For your own cards,
   only moves and gusts are compared. The seed is in no line but the last, which is all that `main`
