@@ -36,5 +36,5 @@ The game's help has the main rules. These are the rest.
 - Between weeks, a burst of 2, 3 or 5 gets "No pod can burst between weeks.", whichever pods are
   left, and the prompt comes again.
 - A line has no limit on its length.
-- `quit` and the end of the input leave at once, with no question asked, and exit with 0. A game
-  isn't saved.
+- `quit` and the end of the input leave at once, with no question asked. Both print the seed and
+  exit with 0. A game isn't saved.
