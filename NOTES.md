@@ -13,6 +13,10 @@ None.
 7. A mistyped line never costs me a turn, a pod or the season. Only `quit` or the end of the input
    leaves a season early.
 8. A refused line changes nothing: the game goes on as if I hadn't typed it.
+9. A tree is doubted or believed only for what everyone has seen. Nobody's standing changes before
+   the card is turned over.
+10. My odds and forecast depend only on my own card and public play.
+11. Asking for a forecast changes nothing: the game goes on as if I hadn't.
 
 ## Other rules
 The game's help has the main rules. These are the rest.
@@ -27,14 +31,24 @@ The game's help has the main rules. These are the rest.
 - Trees that tie for a clearing share its worth, rounded down.
 - Trees that tie on points share the season.
 - In the week's scores, a list of clearings that's too long for 80 columns goes on under its first.
-- The rivals' hunches start afresh each week, so they don't learn that you bluff.
-- A rival may go on waiting for a clue from a tree that has no pods left.
+- The rivals' hunches start afresh each week, but doubt carries over.
+- Your odds and forecast go by those hunches, except that your card alone counts for your own day.
+- A forecast's "Any" is added up before rounding, so it can differ from the sum of what's shown.
+- Only the pod that a tree bursts on its own day, and only that day's rain, change its standing. A
+  dry day changes nothing, wherever the pod falls later, and nor does a burst that was no bluff
+  because holding would have wasted a pod.
+- Every bluff is called, even a doubted tree's. The truth gets a line only if it ends a doubt.
+- A doubted tree's moves change no hunch on any day, and no rival waits for its clue. Its seeds
+  count as ever, and it still reads the others.
+- A rival may go on waiting for a clue from a believed tree that has no pods left.
+- When you move on your own day you're told how the rivals read it, or that they doubt you.
 - The seed is printed only when the game ends or you quit, since it gives away the weather. A new
   game's has up to 18 digits, so that it can't be found by trying seeds against the cards so far.
-- `hold`, `b 5`, `burst 5` and `?` work too, but `q` is a mistake. Capitals, spaces and tabs make no
-  difference, so a line of only spaces holds. A line with any other control key in it is a mistake.
+- `hold`, `b 5`, `burst 5` and `?` work too, but `q` is a mistake. Capitals make no difference, and
+  nor do spaces and tabs around a word, so a line of only spaces holds. A line with any other
+  control key in it is a mistake, and so is a word with a space inside it, such as `fore cast`.
 - Between weeks, a burst of 2, 3 or 5 gets "No pod can burst between weeks.", whichever pods are
-  left, and the prompt comes again.
+  left, and `forecast` gets "There's no forecast between weeks." The prompt then comes again.
 - A line has no limit on its length.
 - `quit` and the end of the input leave at once, with no question asked. Both print the seed and
   exit with 0. A game isn't saved.
