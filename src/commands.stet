@@ -20,7 +20,9 @@ pub const help = """
   Each tree sees one day's card in advance, marked [ ] in the calendar. On that
   day it moves first, and the others can follow it. So watch what your rivals do,
   and know that they watch you. Ceiba is patient, Randu is hasty, Onyina bluffs.
-  "Odds" is where a pod would land if it burst now, going by your card alone.
+  "Odds" is where a pod would land if it burst now, going by your card and by the
+  hunches that the rivals draw from this week's moves. For the day that you've
+  seen, your card alone counts.
 
   Type 2, 3 or 5 to burst that pod, h or just Enter to hold, help, or quit.
   """

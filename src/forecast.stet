@@ -4,7 +4,7 @@ import ./seeds { Place }
 import ./weather { Card, Day, days_per_week, deck }
 
 // For each day, the chance of each card in the deck.
-pub type Forecast { days: List<List<F64>> }
+pub type Forecast { pub readonly days: List<List<F64>> }
 
 // The chances of where a pod's seeds end up, which add up to 1.
 pub data Odds { clearings: [F64; land.clearing_count], forest: F64, off_map: F64 }

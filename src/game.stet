@@ -1,6 +1,7 @@
 // A game in progress. This is the only module that can read the weather that's still to come.
 import random
 import ./board { Board, Move }
+import ./forecast { Forecast }
 import ./scoring
 import ./seeds { weeks_per_season }
 import ./trees { Tree }
@@ -33,6 +34,11 @@ pub spec fn Game.has_weather_of(self, other: Game) -> Bool { @season == other.se
 
 // All that one tree knows.
 pub data View { board: Board, tree: Tree, card: Card }
+
+// What a tree expects of the week: its own card on the day that it has seen, and else the hunches.
+pub fn View.outlook(self, hunches: Forecast) -> Forecast {
+  hunches.knowing(@board.day_seen_by(@tree), @card)
+}
 
 pub fn Game.new(season: [Week; weeks_per_season]) -> Game {
   claim result.season == season and result.board == Board.new(season[0].seen_days)

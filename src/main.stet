@@ -83,7 +83,7 @@ fn your_turn(edit session: Session, edit input: io.Reader) {
   pods = view.board.ripe_pods(:you)
   if pods.is_empty() { return session.play_yours(:hold) }
 
-  Console.print("\n{screen.position(view)}\n")
+  Console.print("\n{screen.position(view, session.hunches)}\n")
   sizes = story.listed(pods.map(size => "{size.seeds}"), "or")
   prompt = "{screen.day_name(today)}: burst {sizes}, or hold (h)?"
   moves = pods.map(size => Move.burst(size)) + [Move.hold]

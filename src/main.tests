@@ -3,6 +3,7 @@ import random
 import server/scenarios { becomes_true, run_command, start_command }
 import ./referee
 import ./weather { Card, Day, Week }
+import ./forecast
 
 fn on_machine(scene: fn()) { scenarios.run(main, autostart: false, scene) }
 
@@ -178,6 +179,25 @@ test "you're told how the rivals read your move, on the day that you've seen and
   })
 }
 
+// The Odds column of the last map, from the top.
+fn last_odds(text: Str) -> Text {
+  lines = text.lines()
+  top = lines.find_last_where(line => line.ends_with(" Odds")) else panic("there's been a turn")
+  lines[top + 1..top + 9].map(line => line.cut_last(' ').1 else "").join(" ")
+}
+
+test "your odds fall when a rival holds on its own day, and rise when one bursts" with scenarios {
+  on_machine(() => {
+    tuesday = transcript("h\n")
+    expect tuesday.contains("Ceiba, who has seen today's card, holds.")
+    expect last_odds(tuesday) == "1% 2% 3% 4% 4% 6% 65% 13%"
+
+    wednesday = transcript("h\nh\n")
+    expect wednesday.contains("Randu, who has seen today's card, bursts a pod of 5.")
+    expect last_odds(wednesday) == "3% 4% 7% 23% 8% 25% 23% 8%"
+  })
+}
+
 test "a prompt is shown before its answer is read" with scenarios {
   on_machine(() => {
     process = start_command("--seed 3")
@@ -300,6 +320,34 @@ table Typed | line: Str {
   mistake   | "4"
 }
 
+fn for_referee(hunches: forecast.Forecast) -> referee.Hunches {
+  hunches.days.map(chances => List.filled_by(weather.deck.size, at => {
+    Card { toward, strength, rains } = weather.deck[at]
+    (referee.Gust { dx: toward.dx * strength, dy: toward.dy * strength, rains }, chances[at])
+  }))
+}
+
+// Plays your printed moves again, to find what the rivals' hunches were at each of your turns.
+fn hunches_behind(printed: Str, seed: Int) -> List<referee.Hunches> {
+  yours = printed.lines().filter(line => line.starts_with("You ") and is_move(line))
+  var session = Session.new(Game.deal(seed)), found = List<referee.Hunches>(), played = 0
+  loop {
+    match session.board().stage() {
+      :turn(:you) => {
+        found.push(for_referee(session.hunches))
+        pods = session.board().ripe_pods(:you)
+        size = pods.first_where(size => yours[played].ends_with(" of {size.seeds}."))
+        session.play_yours(if size is some(burst) { :burst(burst) } else { :hold })
+        if not pods.is_empty() { played += 1 }
+      }
+      :turn(rival) => _ = session.play_rival(rival)
+      :gust => _ = session.end_day()
+      :next_week => session.start_next_week()
+      :game_over => return found
+    }
+  }
+}
+
 test "a referee agrees with every turn, map, chance, score and winner that's printed" (
   seed: Int,
   typed: List<Typed>,
@@ -309,7 +357,7 @@ test "a referee agrees with every turn, map, chance, score and winner that's pri
     input = "{typed.map(entry => "{entry.line}\n").join("")}\n".repeat(31)
     result = run_command("--seed={seed}", input: input)
     expect result.exit_code == 0
-    referee.check_season(result.stdout)
+    referee.check_season(result.stdout, hunches_behind(result.stdout, seed))
   })
 }
 

@@ -1,5 +1,6 @@
 // Follows a printed game as a spectator with pencil and paper would, and checks what it's told. It
 // works from the help's rules and imports none of the game's code, so that it can't share a slip.
+// The rules don't say how strong a hunch is, so it has to be told the rivals' hunches.
 
 const names = ["You", "Ceiba", "Randu", "Onyina"]
 const days = ["Monday", "Tuesday", "Wednesday", "Thursday", "Friday", "Saturday", "Sunday"]
@@ -8,11 +9,17 @@ const worths = [10, 12, 4, 6, 8, 6]
 const map = ["..aa.bb", ".aa.bbb", "...c.b.", "dd...ee", "d....e.", "..ff...", ".ff...."]
 
 data Cloud { tree: Int, seeds: Int, x: Int = 3, y: Int = 3 }
-data Gust { dx: Int, dy: Int, rains: Bool }
+pub data Gust { dx: Int, dy: Int, rains: Bool }
+
+// For each day of the week, the gusts that the rivals think it may bring, with their chances.
+pub type Hunches = List<List<(Gust, F64)>>
 
 const steps = [(0, -2), (0, -1), (0, 1), (0, 2), (-2, 0), (-1, 0), (1, 0), (2, 0)]
 
 type Referee {
+  // The rivals' hunches as your turn comes, for each day of the season.
+  hunches: List<Hunches>,
+
   aloft: List<Cloud> = [],
   landed: List<Cloud> = [],
   in_pods: Int = 160,
@@ -162,11 +169,13 @@ fn Referee.see_gust(edit self, day: Str, card: Str, told: [Str]) {
   }
 }
 
-// The gusts that a day may bring, for all that you know. They're equally likely.
-fn Referee.may_come(self, day: Int) -> List<Gust> {
-  if day == @seen_days[0] { return [gust_of(@your_card)] }
+// The gusts that a day may bring, for all that you know, with their chances.
+fn Referee.may_come(self, day: Int) -> List<(Gust, F64)> {
+  if day == @seen_days[0] { return [(gust_of(@your_card), 1.0)] }
+  if @seen_days.has(day) { return @hunches[@gusts][day] }
   wet = steps.map(((dx, dy)) => Gust { dx, dy, rains: true })
-  if day == 6 { wet } else { wet + wet.map(gust => Gust { ..gust, rains: false }) }
+  gusts = if day == 6 { wet } else { wet + wet.map(gust => Gust { ..gust, rains: false }) }
+  gusts.map(gust => (gust, 1.0 / F64(gusts.size)))
 }
 
 // The chances that a pod which bursts now ends in each clearing, in the forest and off the map.
@@ -179,8 +188,8 @@ fn Referee.odds(self) -> [F64; 8] {
     for from_y, row in replace(edit above, [[0.0; 7]; 7]) {
       for from_x, chance in row {
         if chance == 0.0 { continue }
-        share = chance / F64(gusts.size)
-        for gust in gusts {
+        for (gust, its_chance) in gusts {
+          share = chance * its_chance
           (x, y) = (from_x + gust.dx, from_y + gust.dy)
           if not is_on_map(x, y) {
             odds[off_map] += share
@@ -324,8 +333,8 @@ fn Referee.see(edit self, line: Str, below: [Str]) {
 }
 
 // Checks all that a whole season printed.
-pub fn check_season(printed: Str) {
-  var referee = Referee {}
+pub fn check_season(printed: Str, take hunches: List<Hunches>) {
+  var referee = Referee { hunches }
   lines = printed.lines()
   for at, line in lines {
     expect line.size <= 80

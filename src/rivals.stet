@@ -59,7 +59,6 @@ pub fn read_move(hunches: Forecast, board: Board, tree: Tree, move: Move) -> For
 pub fn choose(view: View, hunches: Forecast) -> Move {
   claim view.board.allows(view.tree, result)
 
-  outlook = hunches.knowing(view.board.day_seen_by(view.tree), view.card)
-  best = preferences(view.board, view.tree, outlook).max_by(option => option.worth)
+  best = preferences(view.board, view.tree, view.outlook(hunches)).max_by(option => option.worth)
   (best else panic("a tree can always hold")).move
 }

@@ -140,15 +140,14 @@ pub fn calendar(view: View) -> Text {
   rows.join("\n")
 }
 
-// What the player has to go on. The odds use the player's own card, and leave the clues to them.
-pub fn position(view: View) -> Text {
-  outlook = Forecast.blank().knowing(view.board.day_seen_by(view.tree), view.card)
-  "{map(view.board, outlook.odds(view.board.day))}\n\n{calendar(view)}"
+// What the player has to go on. The odds read the clues just as a rival does.
+pub fn position(view: View, hunches: Forecast) -> Text {
+  "{map(view.board, view.outlook(hunches).odds(view.board.day))}\n\n{calendar(view)}"
 }
 
 // Whatever the cards that a tree hasn't seen, its position looks the same.
-pub proof fn hidden_cards_dont_show(a: game.Game, b: game.Game, tree: Tree) {
+pub proof fn hidden_cards_dont_show(a: game.Game, b: game.Game, tree: Tree, hunches: Forecast) {
   require identical(a.board, b.board), a.view(tree).card == b.view(tree).card
 
-  claim position(a.view(tree)) == position(b.view(tree))
+  claim position(a.view(tree), hunches) == position(b.view(tree), hunches)
 }

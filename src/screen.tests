@@ -21,7 +21,7 @@ fn midweek() -> Game {
 }
 
 test "the position shows the map, the odds and the week so far" {
-  expect position(midweek().view(:you)) == """
+  expect position(midweek().view(:you), Forecast.blank()) == """
     +------------- N -------------+  Clearing  Worth You Ceiba Randu Onyina  Odds
     |  ^^  ^^  a   a   ^^  b   b  |  a Anthill    10   .     .     .      .     -
     |  ^^  a   a  *^^  b   b   b  |  b Burn       12   .     .     .      .     -
@@ -45,4 +45,10 @@ test "the position shows the map, the odds and the week so far" {
 test "the calendar shows a tree's own card before its day comes" {
   expect calendar(midweek().view(:onyina)).lines()[1]
     == "Weather  E2 rain  N2 dry   ?        ?        ?        E2 rain  ?? rain"
+}
+
+test "no hunch counts against the card that you've seen" {
+  view = midweek().view(:you)
+  sure_of_a_dry_day = Forecast.blank().knowing(2, Card { toward: :west, strength: 1, rains: false })
+  expect position(view, sure_of_a_dry_day) == position(view, Forecast.blank())
 }
