@@ -2,7 +2,7 @@
 import ./board { Move }
 import ./seeds { PodSize }
 
-pub type Command = play(Move) | help | quit
+pub type Command = play(Move) | forecast | help | quit
 
 pub const help = """
   You and three rivals are kapok trees in one grove (@@). A season has four weeks.
@@ -22,9 +22,11 @@ pub const help = """
   and know that they watch you. Ceiba is patient, Randu is hasty, Onyina bluffs.
   "Odds" is where a pod would land if it burst now, going by your card and by the
   hunches that the rivals draw from this week's moves. For the day that you've
-  seen, your card alone counts.
+  seen, your card alone counts. The forecast gives each clearing's odds for a
+  burst today and on each later day of the week. "Any" adds up the six.
 
-  Type 2, 3 or 5 to burst that pod, h or just Enter to hold, help, or quit.
+  Type 2, 3 or 5 to burst that pod, h or just Enter to hold, forecast (f) on your
+  turn, help, or quit.
   """
 
 fn burst(word: Str) -> Command? {
@@ -43,6 +45,7 @@ pub fn parse(line: [u8]) -> Command? {
   text = (try line.utf8()).lower_ascii()
   match text.words().list() {
     [] | ["h" | "hold"] => :play(:hold)
+    ["f" | "forecast"] => :forecast
     ["?" | "help"] => :help
     ["quit"] => :quit
     [word] | ["b" | "burst", word] => burst(word)

@@ -1,6 +1,7 @@
 expect parse(each("", "  ", "h", "HOLD")) == :play(:hold)
 expect parse(each("5", " 5\t", "b 5", "Burst  5")) == :play(:burst(:large))
 expect parse("2") == :play(:burst(:small)) and parse("3") == :play(:burst(:medium))
+expect parse(each("f", "F", "forecast", " FORECAST\t")) == :forecast
 expect parse(each("?", "help")) == :help
 expect parse(each("quit", " QUIT\t")) == :quit
 expect parse(each("q", "Q", " q\t")) is none
@@ -21,6 +22,8 @@ const commands: List<(Text, Command)> = [
   ("5", :play(:burst(:large))),
   ("b 5", :play(:burst(:large))),
   ("burst 5", :play(:burst(:large))),
+  ("f", :forecast),
+  ("forecast", :forecast),
   ("?", :help),
   ("help", :help),
   ("quit", :quit),

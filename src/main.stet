@@ -29,7 +29,8 @@ claim never uses Session.play_yours except [your_turn]
 type PlayerLeft {}
 
 // Prints the prompt until the player types a move that's allowed. Any other move gets the refusal.
-fn ask(edit input: io.Reader, prompt: Str, allowed: [Move], refusal: Str) -> Move {
+// It's given the forecast as text, and no session, so that asking for one can't change the game.
+fn ask(edit input: io.Reader, prompt: Str, allowed: [Move], refusal: Str, forecast: Str) -> Move {
   claim if succeeds { allowed.has(result) }
 
   // The move is what the last line asked for, and no mistake ends the game.
@@ -54,6 +55,7 @@ fn ask(edit input: io.Reader, prompt: Str, allowed: [Move], refusal: Str) -> Mov
     match commands.parse(line) {
       some(:play(move)) if allowed.has(move) => return move
       some(:play(_)) => Console.print(refusal)
+      some(:forecast) => Console.print(forecast)
       some(:help) => Console.print("\n{commands.help}\n")
       some(:quit) => fail PlayerLeft {}
       none => Console.print("That isn't a move. Type help for the rules, or quit.")
@@ -66,7 +68,7 @@ fn your_turn(edit session: Session, edit input: io.Reader) {
 
   // You're offered all the moves that the game accepts, and no others.
   claim never fails board.NoSuchPod(_)
-  claim before ask(_, _, allowed, _) {
+  claim before ask(_, _, allowed, _, _) {
     every move: Move {
       allowed.has(move) == (old session).board().allows(:you, move)
     }
@@ -87,7 +89,8 @@ fn your_turn(edit session: Session, edit input: io.Reader) {
   sizes = story.listed(pods.map(size => "{size.seeds}"), "or")
   prompt = "{screen.day_name(today)}: burst {sizes}, or hold (h)?"
   moves = pods.map(size => Move.burst(size)) + [Move.hold]
-  move = ask(edit input, prompt, moves, "You have no such pod to burst now.")
+  forecast = screen.forecast_table(view, session.hunches)
+  move = ask(edit input, prompt, moves, "You have no such pod to burst now.", forecast)
 
   before = copy session.hunches
   Console.print(story.move_made(view.board, :you, move))
@@ -148,6 +151,7 @@ fn play_season(edit session: Session) uses Console, Stdin, files.read {
       "Press Enter for the next week.",
       [:hold],
       "No pod can burst between weeks.",
+      "There's no forecast between weeks.",
     )
     session.start_next_week()
     play_week(edit session, edit input)

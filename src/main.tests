@@ -3,7 +3,7 @@ import random
 import server/scenarios { becomes_true, run_command, start_command }
 import ./referee
 import ./weather { Card, Day, Week }
-import ./forecast
+import ./forecast { Forecast }
 
 fn on_machine(scene: fn()) { scenarios.run(main, autostart: false, scene) }
 
@@ -65,6 +65,7 @@ test "Ctrl-L, which clears the screen in a shell, doesn't cost you Sunday's turn
 const not_a_move = "That isn't a move. Type help for the rules, or quit.\n"
 const no_such_pod = "You have no such pod to burst now.\n"
 const not_between_weeks = "No pod can burst between weeks.\n"
+const no_forecast = "There's no forecast between weeks.\n"
 const monday_prompt = "Monday: burst 2, 3 or 5, or hold (h)?\n"
 const week_prompt = "Press Enter for the next week.\n"
 
@@ -198,6 +199,30 @@ test "your odds fall when a rival holds on its own day, and rise when one bursts
   })
 }
 
+test "f prints a forecast and the same prompt, and nothing else changes" with scenarios {
+  on_machine(() => {
+    prompt = "Wednesday: burst 2, 3 or 5, or hold (h)?\n"
+    rows = """
+      Burst on   Anthill  Burn  Camp  Delta  Estuary  Ford   Any
+      Wednesday       3%    4%    7%    23%       8%   25%   70%
+      Thursday        5%    2%    8%    12%      11%   12%   49%
+      Friday         10%    2%    2%    16%       2%   10%   42%
+      Saturday        5%    5%    8%     9%      10%    9%   45%
+      Sunday           -     -   13%    13%      13%   13%   50%
+      """
+    clean = transcript("h\nh\n5\n")
+    expect clean.count(prompt) == 1
+    expect transcript("h\nh\nf\n5\n") == clean.replace(prompt, "{prompt}{rows}\n{prompt}")
+  })
+}
+
+test "there's no forecast between weeks" with scenarios {
+  on_machine(() => {
+    text = transcript("5\n3\n2\nFORECAST\n\n")
+    expect text.contains("{week_prompt}{no_forecast}{week_prompt}\n======== Week 2 of 4")
+  })
+}
+
 test "a prompt is shown before its answer is read" with scenarios {
   on_machine(() => {
     process = start_command("--seed 3")
@@ -285,7 +310,7 @@ test "a card changes nothing that's printed until it blows, but the moves of a r
     season[week] = Week { ..weather.deal(edit rng), seen_days: seen_days[week] }
   }
 
-  input = "\n3\n\n\n5\n\n\n\n".repeat(4)
+  input = ["", "3", "", "", "5", "", "", ""].map(line => "f\n{line}\n").join("").repeat(4)
   printed = lines_for(Game.new(season), input)
   for week in 0..4 {
     for day in 0..7 {
@@ -320,7 +345,7 @@ table Typed | line: Str {
   mistake   | "4"
 }
 
-fn for_referee(hunches: forecast.Forecast) -> referee.Hunches {
+fn for_referee(hunches: Forecast) -> referee.Hunches {
   hunches.days.map(chances => List.filled_by(weather.deck.size, at => {
     Card { toward, strength, rains } = weather.deck[at]
     (referee.Gust { dx: toward.dx * strength, dy: toward.dy * strength, rains }, chances[at])
@@ -354,7 +379,7 @@ test "a referee agrees with every turn, map, chance, score and winner that's pri
 ) with scenarios {
   set_time_limit(120s)
   on_machine(() => {
-    input = "{typed.map(entry => "{entry.line}\n").join("")}\n".repeat(31)
+    input = "{typed.map(entry => "f\n{entry.line}\n").join("")}f\n\n".repeat(31)
     result = run_command("--seed={seed}", input: input)
     expect result.exit_code == 0
     referee.check_season(result.stdout, hunches_behind(result.stdout, seed))
@@ -423,6 +448,40 @@ test "at every prompt of a season, a wrong line is told the right reason, and ch
     }
 
     expect run_command("--seed={seed}", input: input).stdout == expected
+  })
+}
+
+test "at every prompt of a season, asking for a forecast twice gets one answer, and changes nothing" (
+  seed: Int,
+  weeks: [[Typed; 7]; 4],
+) with scenarios {
+  set_time_limit(120s)
+  on_machine(() => {
+    moves = lines_to_play(weeks)
+    clean = run_command("--seed={seed}", input: "{moves.join("\n")}\n").stdout
+    expect clean.contains(" the season with ")
+
+    input = moves.map(move => "f\n Forecast\t\n{move}\n").join("")
+    var rest = run_command("--seed={seed}", input: input).stdout
+    for printed in clean.lines() {
+      line = "{printed}\n"
+      var expected = copy line
+      if is_prompt(line) {
+        answer = rest.trim_prefix(line).cut_text(line).0
+        expect if line == week_prompt {
+          answer == no_forecast
+        } else {
+          answer.starts_with("Burst on ")
+        }
+
+        expected.add("{answer}{line}".repeat(2))
+      }
+
+      expect rest.starts_with(expected)
+      rest = "{rest[expected.size..]}"
+    }
+
+    expect rest == ""
   })
 }
 

@@ -178,12 +178,12 @@ fn Referee.may_come(self, day: Int) -> List<(Gust, F64)> {
   gusts.map(gust => (gust, 1.0 / F64(gusts.size)))
 }
 
-// The chances that a pod which bursts now ends in each clearing, in the forest and off the map.
-fn Referee.odds(self) -> [F64; 8] {
+// The chances that a pod burst on this day ends in each clearing, in the forest and off the map.
+fn Referee.odds(self, burst_day: Int) -> [F64; 8] {
   (forest, off_map) = (6, 7)
   var odds = [0.0; 8], above = [[0.0; 7]; 7]
   above[3][3] = 1.0
-  for day in @today()..7 {
+  for day in burst_day..7 {
     gusts = @may_come(day)
     for from_y, row in replace(edit above, [[0.0; 7]; 7]) {
       for from_x, chance in row {
@@ -243,7 +243,18 @@ fn Referee.see_map(self, lines: [Str]) {
   }
 
   if @waiting.first() == 0 {
-    for at, chance in @odds() { expect is_shown_as(chance, rows[at][rows[at].size - 1]) }
+    for at, chance in @odds(@today()) { expect is_shown_as(chance, rows[at][rows[at].size - 1]) }
+  }
+}
+
+// `below` is the lines after a forecast's heading: a row for each day that's left, then the prompt.
+fn Referee.see_forecast(self, below: [Str]) {
+  expect @waiting.first() == 0 and below[7 - @today()].ends_with(", or hold (h)?")
+  for day in @today()..7 {
+    row = below[day - @today()].words().list()
+    chances = @odds(day)[..6]
+    expect row.size == 8 and row[0] == days[day] and is_shown_as(chances.sum(), row[7])
+    for at, chance in chances { expect is_shown_as(chance, row[at + 1]) }
   }
 }
 
@@ -340,6 +351,7 @@ pub fn check_season(printed: Str, take hunches: List<Hunches>) {
     expect line.size <= 80
     if line.starts_with("Seeds: ") { referee.see_map(lines[at - 9..at]) }
     if line.starts_with("Weather ") { referee.see_calendar(lines[at..at + 5]) }
+    if line.starts_with("Burst on ") { referee.see_forecast(lines[at + 1..]) }
     if line.starts_with("  ") { continue }
     rest = lines[at + 1..]
     referee.see(line, rest[..rest.find_where(next => not next.starts_with("  ")) else rest.size])

@@ -145,9 +145,29 @@ pub fn position(view: View, hunches: Forecast) -> Text {
   "{map(view.board, view.outlook(hunches).odds(view.board.day))}\n\n{calendar(view)}"
 }
 
-// Whatever the cards that a tree hasn't seen, its position looks the same.
+// A right-aligned cell for each clearing, under its name, and one for any of them.
+fn forecast_row(label: Str, any_clearing: Str, cell: fn(Clearing) -> Text) -> Text {
+  cells = Clearing.all.map(clearing => cell(clearing).pad_start(clearing.title.size + 2))
+  "{label.pad_end(9)}{cells.join("")}{any_clearing.pad_start(6)}"
+}
+
+// The odds of each clearing, for a pod that bursts today or on a later day of the week.
+pub fn forecast_table(view: View, hunches: Forecast) -> Text {
+  outlook = view.outlook(hunches)
+  var rows: List<Text> = [forecast_row("Burst on", "Any", clearing => clearing.title)]
+  for day in view.board.day..days_per_week {
+    odds = outlook.odds(day)
+    any_clearing = percent(odds.clearings.sum())
+    rows.push(forecast_row(day_name(day), any_clearing, clearing => percent(odds.of(clearing))))
+  }
+
+  rows.join("\n")
+}
+
+// Whatever the cards that a tree hasn't seen, its position and its forecast look the same.
 pub proof fn hidden_cards_dont_show(a: game.Game, b: game.Game, tree: Tree, hunches: Forecast) {
   require identical(a.board, b.board), a.view(tree).card == b.view(tree).card
 
   claim position(a.view(tree), hunches) == position(b.view(tree), hunches)
+  claim forecast_table(a.view(tree), hunches) == forecast_table(b.view(tree), hunches)
 }

@@ -51,4 +51,12 @@ test "no hunch counts against the card that you've seen" {
   view = midweek().view(:you)
   sure_of_a_dry_day = Forecast.blank().knowing(2, Card { toward: :west, strength: 1, rains: false })
   expect position(view, sure_of_a_dry_day) == position(view, Forecast.blank())
+  expect forecast_table(view, sure_of_a_dry_day) == forecast_table(view, Forecast.blank())
+}
+
+test "the forecast keeps its columns when a clearing is certain" {
+  expect forecast_table(midweek().view(:you), Forecast.blank()).lines()[..2] == [
+    "Burst on   Anthill  Burn  Camp  Delta  Estuary  Ford   Any",
+    "Wednesday        -     -     -      -     100%     -  100%",
+  ]
 }
