@@ -1,7 +1,8 @@
-// All that's public in a game: the seeds, the moves, the weather so far and the scores. It holds
-// no card that's still to come, so it's safe to give to a rival or to the screen.
+// All that's public in a game: the seeds, the moves, the weather so far, the scores and who is
+// doubted. It holds no card that's still to come, so it's safe to give to a rival or to the screen.
+import ./land
 import ./scoring
-import ./seeds { Crop, Pod, PodSize, WeekNumber }
+import ./seeds { Crop, Place, Pod, PodSize, WeekNumber }
 import ./trees { Tree }
 import ./weather { Card, Day, SeenDays }
 
@@ -11,11 +12,15 @@ pub data Turn { day: Day, tree: Tree, move: Move }
 // What has to happen next.
 pub type Stage = turn(Tree) | gust | next_week | game_over
 
+// What the rain shows of a burst on the day that its tree has seen.
+pub type Verdict = bluff | truth
+
 pub type NoSuchPod { pub size: PodSize }
 
 pub type Board {
   pub readonly crop: Crop = Crop.new(),
   pub readonly scores: [Int; trees.count] = [0; trees.count],
+  pub readonly doubted: [Bool; trees.count] = [false; trees.count],
   pub readonly week: WeekNumber = 0,
 
   // These start again each week.
@@ -74,6 +79,8 @@ pub spec fn Board.allows(self, tree: Tree, move: Move) -> Bool {
 }
 
 pub fn Board.score(self, tree: Tree) -> Int { @scores[Int(tree)] }
+
+pub fn Board.is_doubted(self, tree: Tree) -> Bool { @doubted[Int(tree)] }
 
 pub fn Board.winners(self) -> List<Tree> {
   claim every tree: Tree {
@@ -143,12 +150,29 @@ pub fn Board.play(edit self, move: Move) {
   @turns.push(Turn { day: @day, tree, move })
 }
 
-// Turns over today's card and lets it blow. After Sunday's, the week is scored.
+// What today's card, as it's turned over, shows of the move that a tree has made today.
+pub fn Board.verdict(self, tree: Tree, card: Card) -> Verdict? {
+  has_burst = @turns.any(turn => turn.day == @day and turn.tree == tree and turn.move != :hold)
+  if @day != @day_seen_by(tree) or not has_burst { return none }
+
+  :on_ground(square) = Place.in_air(land.grove).after(card) else return none
+  if square.clearing() is not none { return :truth }
+
+  // It's no bluff if holding would have wasted a pod.
+  pods_before = @ripe_pods(tree).size + 1
+  if pods_before >= weather.days_per_week - @day { none } else { :bluff }
+}
+
+// Turns over today's card, calls any bluff and lets it blow. After Sunday's, the week is scored.
 pub fn Board.end_day(edit self, card: Card) {
   require @stage() == :gust
   claim every tree: Tree {
     @score(tree)
       == (old self).score(tree) + if old @day == 6 { scoring.points(@crop, tree) } else { 0 }
+  }
+
+  for tree in Tree.all {
+    if @verdict(tree, card) is some(verdict) { @doubted[Int(tree)] = verdict == :bluff }
   }
 
   @crop.blow(card)
@@ -163,5 +187,5 @@ pub fn Board.end_day(edit self, card: Card) {
 pub fn Board.start_next_week(edit self, seen_days: SeenDays) {
   require @stage() == :next_week
 
-  self = Board { crop: @crop, scores: @scores, week: @week + 1, seen_days }
+  self = Board { crop: @crop, scores: @scores, doubted: @doubted, week: @week + 1, seen_days }
 }

@@ -25,6 +25,13 @@ pub const help = """
   seen, your card alone counts. The forecast gives each clearing's odds for a
   burst today and on each later day of the week. "Any" adds up the six.
 
+  A tree bluffs if it bursts a pod on the day that it has seen, and that day's
+  rain drops the pod in the forest. It's no bluff if the tree had at least as many
+  pods as days left, counting that day, so nobody bluffs on Sunday. All start out
+  believed. One that bluffs, even you, is doubted from week to week, with a ?
+  after its name in the calendar. That lasts until it bursts a pod on the day that
+  it has seen, and that day's rain drops the pod in a clearing.
+
   Type 2, 3 or 5 to burst that pod, h or just Enter to hold, forecast (f) on your
   turn, help, or quit.
   """

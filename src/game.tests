@@ -138,3 +138,50 @@ test "no two days of a season match more or less often than chance, and nor do i
     }
   }
 }
+
+// Plays a week in which only this tree bursts. It uses up its pods from the smallest.
+fn burst_on(edit game: Game, burster: Tree, days: [Int]) {
+  while game.board.stage() is :turn(_) | :gust {
+    match game.board.stage() {
+      :turn(tree) if tree == burster and days.has(game.board.day) =>
+        game.play(:burst(game.board.ripe_pods(tree)[0]))
+      :turn(_) => game.play(:hold)
+      else => _ = game.end_day()
+    }
+  }
+}
+
+// A week in which the tree sees this card on this day. All other rain falls on the forest.
+fn week_showing(tree: Tree, day: weather.Day, card: Card) -> Week {
+  var cards = [Card { toward: :east, strength: 1, rains: true }; 7]
+  var seen_days: weather.SeenDays = [0; 4]
+  cards[day] = card
+  for other in 0..4 { seen_days[other] = (day + other - Int(tree)).floor_mod(7) }
+  Week { cards, seen_days }
+}
+
+// By day, the most pods that a tree can have and still hold without wasting one.
+const most_pods_to_hold = [3, 3, 3, 3, 2, 1, 0]
+
+test "a burst on a tree's own day is judged by that day's card, whatever the day, pod or standing" {
+  card = each(weather.deck)
+  tree = each(Tree.you, Tree.randu)
+  finds_clearing = (card.toward == :north) == (card.strength == 1)
+  first = week_showing(tree, 0, Card { toward: :west, strength: 1, rains: true })
+  for day in 0..if card.rains { 7 } else { 6 } {
+    for was_doubted in [false, true] {
+      var start = Game.new([first, week_showing(tree, day, card), first, first])
+      burst_on(edit start, tree, if was_doubted { [0] } else { [1] })
+      start.start_next_week()
+      expect start.board.is_doubted(tree) == was_doubted
+
+      for spent in 0..=min(2, day) {
+        var game = copy start
+        burst_on(edit game, tree, List.filled_by(spent, earlier => earlier) + [day])
+        is_bluff = card.rains and not finds_clearing and 3 - spent <= most_pods_to_hold[day]
+        is_doubted = is_bluff or (was_doubted and not (card.rains and finds_clearing))
+        expect Tree.all.all(other => game.board.is_doubted(other) == (other == tree and is_doubted))
+      }
+    }
+  }
+}

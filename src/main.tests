@@ -7,9 +7,9 @@ import ./forecast { Forecast }
 
 fn on_machine(scene: fn()) { scenarios.run(main, autostart: false, scene) }
 
-// What a game with seed 3 prints. In its first week, your first turn is on Monday.
-fn transcript(input: Str) -> Text {
-  result = run_command("--seed 3", input: input)
+// What a game prints. In its first week, your first turn is on Monday.
+fn transcript(input: Str, seed: Int = 3) -> Text {
+  result = run_command("--seed {seed}", input: input)
   expect result.exit_code == 0 and result.stderr == ""
   result.stdout
 }
@@ -220,6 +220,59 @@ test "there's no forecast between weeks" with scenarios {
   on_machine(() => {
     text = transcript("5\n3\n2\nFORECAST\n\n")
     expect text.contains("{week_prompt}{no_forecast}{week_prompt}\n======== Week 2 of 4")
+  })
+}
+
+// The names in the last calendar.
+fn last_names(text: Str) -> Text {
+  lines = text.lines()
+  top = lines.find_last_where(line => line.starts_with("Weather "))
+    else panic("there's been a turn")
+  lines[top + 1..top + 5].map(line => line.cut(' ').0).join(" ")
+}
+
+const you_bluffed = "  You were bluffing, and are doubted.\n"
+const onyina_bluffed = "  Onyina was bluffing, and is doubted.\n"
+
+test "your bluff is called after the gust, though a rival has fallen for it" with scenarios {
+  on_machine(() => {
+    text = transcript("2\n", seed: 290)
+    expect text.contains("Their odds that today reaches a clearing: 43% -> 56%.\n")
+    expect text.contains("Randu follows with a pod of 5.\n")
+    expect text.contains(
+      "  7 seeds fall in the forest (You 2, Randu 5).\n{you_bluffed}\n-- Tuesday"
+    )
+    expect text.contains("\nYou?     [2]")
+  })
+}
+
+test "a rival's bluff doesn't show until the card is turned over" with scenarios {
+  on_machine(() => {
+    monday = transcript("", seed: 71)
+    expect monday.contains("Onyina, who has seen today's card, bursts a pod of 2.")
+    expect last_names(monday) == "You Ceiba Randu Onyina"
+
+    tuesday = transcript("h\n", seed: 71)
+    expect tuesday.contains("{onyina_bluffed}\n-- Tuesday")
+    expect last_names(tuesday) == "You Ceiba Randu Onyina?"
+  })
+}
+
+test "a burst into the forest is a bluff only if holding would have wasted no pod" with scenarios {
+  on_machine(() => {
+    forced = transcript("{"h\n".repeat(5)}2\n", seed: 25)
+    expect forced.contains("\nSunday: burst 3 or 5") and not forced.contains(you_bluffed)
+    expect last_names(forced).starts_with("You ")
+    expect transcript("2\n3\nh\nh\nh\n5\n", seed: 25).contains("{you_bluffed}\n-- Sunday")
+  })
+}
+
+test "the closing calendar marks each tree that's doubted" with scenarios {
+  on_machine(() => {
+    text = transcript("2\n3\n5\n", seed: 104)
+    expect text.contains("{you_bluffed}\n-- Tuesday")
+      and text.contains("{onyina_bluffed}\n-- Thursday")
+    expect text.contains(week_prompt) and last_names(text) == "You? Ceiba Randu Onyina?"
   })
 }
 

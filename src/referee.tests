@@ -26,6 +26,7 @@ type Referee {
   lost: Int = 0,
   gusts: Int = 0,
   scores: [Int; 4] = [0; 4],
+  doubted: [Bool; 4] = [false; 4],
 
   // This week's bursts, as seeds by tree and day, its cards so far, and the one you were shown.
   burst: [[Int; 7]; 4] = [[0; 7]; 4],
@@ -143,13 +144,37 @@ fn check_clouds(clouds: [Cloud], rains: Bool, told: [Str]) {
   }
 }
 
+// Judges the tree that saw today's card, and returns what has to be said of it.
+fn Referee.judge(edit self, gust: Gust) -> Text? {
+  tree = try @seen_days.find(@today())
+  if @burst[tree][@today()] == 0 or not gust.rains { return none }
+
+  name = names[tree]
+  if clearing_at(3 + gust.dx, 3 + gust.dy) is not none {
+    if not replace(edit @doubted[tree], false) { return none }
+    return "  {name} told the truth, and {if tree == 0 { "are" } else { "is" }} believed again."
+  }
+
+  pods_at_dawn = 3 - @burst[tree][..@today()].count(seeds => seeds > 0)
+  if pods_at_dawn >= days[@today()..].size { return none }
+  @doubted[tree] = true
+  if tree == 0 { return "  You were bluffing, and are doubted." }
+  "  {name} was bluffing, and is doubted."
+}
+
 fn Referee.see_gust(edit self, day: Str, card: Str, told: [Str]) {
   expect day == days[@today()] and @waiting.is_empty()
   expect @today() != @seen_days[0] or card == @your_card
 
   gust = gust_of(card)
   blown = @aloft.map(cloud => Cloud { ..cloud, x: cloud.x + gust.dx, y: cloud.y + gust.dy })
-  check_clouds(blown, gust.rains, told)
+  if @judge(gust) is some(verdict) {
+    expect told[told.size - 1] == verdict
+    check_clouds(blown, gust.rains, told[..told.size - 1])
+  } else {
+    check_clouds(blown, gust.rains, told)
+  }
+
   @aloft.clear()
   for moved in blown {
     if not is_on_map(moved.x, moved.y) {
@@ -286,7 +311,8 @@ fn Referee.see_calendar(self, rows: [Str]) {
   for tree, name in names {
     pods = @shut_pods(tree).map(size => "{size}").join(" ")
     moves = List.filled_by(7, day => @move_cell(tree, day))
-    expect rows[tree + 1] == in_columns(["{name}"] + moves + [pods])
+    expect rows[tree + 1]
+      == in_columns(["{name}{if @doubted[tree] { "?" } else { "" }}"] + moves + [pods])
   }
 }
 

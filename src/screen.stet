@@ -134,7 +134,8 @@ pub fn calendar(view: View) -> Text {
 
   for tree in Tree.all {
     pods = view.board.ripe_pods(tree).map(size => "{size.seeds}").join(" ")
-    rows.push(calendar_row(tree.title, pods, day => move_cell(view.board, tree, day)))
+    name = "{tree.title}{if view.board.is_doubted(tree) { "?" } else { "" }}"
+    rows.push(calendar_row(name, pods, day => move_cell(view.board, tree, day)))
   }
 
   rows.join("\n")

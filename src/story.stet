@@ -67,7 +67,18 @@ fn fluff_line(pods: [Pod], place: Place) -> Text {
   "  {pods.sum(pod => pod.size.seeds)} seeds {fate} ({owners.join(", ")})."
 }
 
-// Tells of a day's weather, and of each cloud of seeds that it moved.
+// Every bluff is called, but the truth is news only from a tree that was doubted.
+fn verdict_line(before: Board, tree: Tree, card: Card) -> Text? {
+  (was, is_now) = if tree == :you { ("were", "are") } else { ("was", "is") }
+  match try before.verdict(tree, card) {
+    :bluff => "  {tree.title} {was} bluffing, and {is_now} doubted."
+    :truth if before.is_doubted(tree) =>
+      "  {tree.title} told the truth, and {is_now} believed again."
+    :truth => none
+  }
+}
+
+// Tells of a day's weather, of each cloud of seeds that it moved, and of what it showed of a burst.
 pub fn day_ends(before: Board, after: Board, card: Card) -> Text {
   var clouds = Map<Place, List<Pod>>()
   for at, pod in after.crop.pods {
@@ -76,6 +87,7 @@ pub fn day_ends(before: Board, after: Board, card: Card) -> Text {
 
   var text = "{day_name(before.day)} brings {card_text(card)}."
   for place, pods in clouds { text.add("\n{fluff_line(pods, place)}") }
+  for line in Tree.all.filter_map(tree => verdict_line(before, tree, card)) { text.add("\n{line}") }
   text
 }
 

@@ -1,3 +1,4 @@
+import arrays
 import ./game { Game }
 import ./weather { Direction, Strength, Week }
 
@@ -118,4 +119,26 @@ test "the longest sentences fit in 80 columns" {
 
   // A whole season's seeds are never aloft at once, but the line would fit even then.
   expect fluff_line(seeds.Crop.new().pods, :in_air(Square { x: 5, y: 3 })).size <= 80
+}
+
+test "a rival that tells the truth is believed again, and only then is it mentioned" {
+  to_forest = Card { toward: :east, strength: 1, rains: true }
+  var game = Game.new(arrays.map([to_forest, to_forest, wet_east, wet_east], card => {
+    Week { cards: [card; 7], seen_days: [2, 0, 1, 5] }
+  }))
+
+  var last_lines = List<Text>()
+  for week in 0..4 {
+    if week > 0 { game.start_next_week() }
+    monday = tell_day(edit game, [:burst(:small), :hold, :hold, :hold]).lines()
+    last_lines.push(monday[monday.size - 1])
+    for _ in 1..7 { _ = tell_day(edit game, [:hold; 4]) }
+  }
+
+  expect last_lines == [
+    "  Ceiba was bluffing, and is doubted.",
+    "  Ceiba was bluffing, and is doubted.",
+    "  Ceiba told the truth, and is believed again.",
+    "  2 seeds fall in the Estuary (Ceiba 2).",
+  ]
 }
