@@ -26,11 +26,18 @@ pub const help = """
   burst today and on each later day of the week. "Any" adds up the six.
 
   A tree bluffs if it bursts a pod on the day that it has seen, and that day's
-  rain drops the pod in the forest. It's no bluff if the tree had at least as many
-  pods as days left, counting that day, so nobody bluffs on Sunday. All start out
-  believed. One that bluffs, even you, is doubted from week to week, with a ?
-  after its name in the calendar. That lasts until it bursts a pod on the day that
-  it has seen, and that day's rain drops the pod in a clearing.
+  rain drops the pod in the forest. It's no bluff if holding would have wasted a
+  pod: if, before the burst, the tree had at least as many pods as days left,
+  counting that day. So nobody bluffs on Sunday.
+
+  Every tree starts out believed. One that bluffs, even you, is doubted from week
+  to week, and has a ? after its name in the calendar. It's believed again once it
+  bursts a pod on the day that it has seen, and that day's rain drops the pod in a
+  clearing, whether or not it could have held.
+
+  Nobody reads anything into a doubted tree's moves. They change no hunch, nor
+  your odds, and no rival waits for its clue. Its seeds count as ever, and it
+  still reads the others. So a bluff may buy you a good day that nobody follows.
 
   Type 2, 3 or 5 to burst that pod, h or just Enter to hold, forecast (f) on your
   turn, help, or quit.

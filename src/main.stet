@@ -96,7 +96,7 @@ fn your_turn(edit session: Session, edit input: io.Reader) {
   Console.print(story.move_made(view.board, :you, move))
   session.play_yours(move)
   if today == view.board.day_seen_by(:you) {
-    Console.print(story.rivals_react(before, session.hunches, today))
+    Console.print(story.rivals_react(view.board, before, session.hunches))
   }
 }
 

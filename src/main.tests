@@ -232,6 +232,7 @@ fn last_names(text: Str) -> Text {
 }
 
 const you_bluffed = "  You were bluffing, and are doubted.\n"
+const rivals_doubt = "The rivals doubt you, and read nothing into it.\n"
 const onyina_bluffed = "  Onyina was bluffing, and is doubted.\n"
 
 test "your bluff is called after the gust, though a rival has fallen for it" with scenarios {
@@ -273,6 +274,69 @@ test "the closing calendar marks each tree that's doubted" with scenarios {
     expect text.contains("{you_bluffed}\n-- Tuesday")
       and text.contains("{onyina_bluffed}\n-- Thursday")
     expect text.contains(week_prompt) and last_names(text) == "You? Ceiba Randu Onyina?"
+  })
+}
+
+test "nobody follows you while you're doubted, and the truth gets you believed again"
+    with scenarios {
+  on_machine(() => {
+    text = transcript("2\n3\n5\n\n5\n", seed: 290)
+    second_week = text.cut_text("Week 2 of 4").1 else ""
+    expect second_week.contains("""
+      {monday_prompt}You burst a pod of 5.
+      {rivals_doubt}Ceiba holds.
+      Randu holds.
+      Onyina holds.
+      Monday brings
+      """)
+    expect second_week.contains("""
+        5 seeds fall in the Ford (You 5).
+        You told the truth, and are believed again.
+
+      -- Tuesday
+      """)
+    expect last_names(second_week).starts_with("You ")
+  })
+}
+
+test "your odds ignore a doubted rival's burst, and a dry day leaves it doubted" with scenarios {
+  on_machine(() => {
+    first_week = "{"h\n".repeat(7)}\n"
+    monday = transcript(first_week, seed: 71).cut_text("Week 2 of 4").1 else ""
+    expect monday.contains("Onyina, who has seen today's card, bursts a pod of 2.")
+    expect last_odds(monday) == "5% 6% 8% 8% 8% 7% 42% 17%"
+
+    tuesday = transcript("{first_week}h\n", seed: 71).cut_text("Week 2 of 4").1 else ""
+    expect tuesday.contains("and no rain.\n") and tuesday.contains("-- Tuesday")
+    expect not tuesday.contains("doubted") and not tuesday.contains("believed")
+    expect last_names(tuesday).ends_with(" Onyina?")
+  })
+}
+
+test "a bluff is called even when you're doubted already" with scenarios {
+  on_machine(() => {
+    second_week = transcript("2\n3\n5\n\nh\n2\n", seed: 104).cut_text("Week 2 of 4").1 else ""
+    tuesday = second_week.cut_text("-- Tuesday").1 else ""
+    expect tuesday.contains(" a pod of 2.\n{rivals_doubt}")
+    expect tuesday.contains("{you_bluffed}\n-- Wednesday")
+  })
+}
+
+test "in a season with no bluff, the rivals move just as they did before there was doubt"
+    with scenarios {
+  on_machine(() => {
+    text = transcript("\n".repeat(31), seed: 2)
+    expect not text.contains(" bluffing")
+    weeks = text.split_text("======== End of week ").list()[1..].map(ending => {
+      ending.lines()[4..7].map(row => row.words().list()[1..].join("")).join(" ")
+    })
+
+    expect weeks == [
+      "---5[-]23 -5---2[3] -2[5]---3",
+      "--2[-]-53 -[3]5---2 -5--2[3]-",
+      "--3[5]--2 32--[-]-5 5---2[-]3",
+      "-5--32[-] [-]---352 -2-[-]-53",
+    ]
   })
 }
 

@@ -7,7 +7,8 @@ import ./seeds { PodSize }
 import ./trees { Tree }
 import ./weather { days_per_week }
 
-// A day that another tree has seen is worth waiting for, since its move will be a clue.
+// A day that another tree has seen is worth waiting for, since its move will be a clue, unless
+// that tree is doubted.
 const clue_bonus = 1.2
 
 pub data Option { move: Move, worth: F64 }
@@ -58,7 +59,8 @@ pub fn options(board: Board, tree: Tree, outlook: Forecast, patience: F64) -> Li
 
   var gains: List<List<F64>> = [expected_gains(outlook.odds(board.day), today, 1.0)]
   for day in board.day + 1..days_per_week {
-    has_clue = board.tree_that_saw(day) is some(other) and other != tree
+    has_clue =
+      board.tree_that_saw(day) is some(other) and other != tree and not board.is_doubted(other)
     scale = if has_clue { patience * clue_bonus } else { patience }
     gains.push(expected_gains(outlook.odds(day), later, scale))
   }

@@ -121,6 +121,14 @@ fn Referee.see_move(edit self, line: Str, tree: Int, seeds: Int?) {
   @aloft.push(Cloud { tree, seeds: size })
 }
 
+// `next` is the line after one of your moves.
+fn Referee.see_reaction(self, next: Str) {
+  is_your_day = @today() == @seen_days[0]
+  expect next.starts_with("The rivals are watching.") == (is_your_day and not @doubted[0])
+  expect (next == "The rivals doubt you, and read nothing into it.")
+    == (is_your_day and @doubted[0])
+}
+
 // Where a cloud has got to, as its square and in words. All that leave the map are told together.
 fn fate_of(cloud: Cloud, rains: Bool) -> (Int, Int, Text) {
   if not is_on_map(cloud.x, cloud.y) { return (-1, -1, "blow off the map") }
@@ -197,7 +205,7 @@ fn Referee.see_gust(edit self, day: Str, card: Str, told: [Str]) {
 // The gusts that a day may bring, for all that you know, with their chances.
 fn Referee.may_come(self, day: Int) -> List<(Gust, F64)> {
   if day == @seen_days[0] { return [(gust_of(@your_card), 1.0)] }
-  if @seen_days.has(day) { return @hunches[@gusts][day] }
+  if @seen_days.find(day) is some(seer) and not @doubted[seer] { return @hunches[@gusts][day] }
   wet = steps.map(((dx, dy)) => Gust { dx, dy, rains: true })
   gusts = if day == 6 { wet } else { wet + wet.map(gust => Gust { ..gust, rains: false }) }
   gusts.map(gust => (gust, 1.0 / F64(gusts.size)))
@@ -378,6 +386,10 @@ pub fn check_season(printed: Str, take hunches: List<Hunches>) {
     if line.starts_with("Seeds: ") { referee.see_map(lines[at - 9..at]) }
     if line.starts_with("Weather ") { referee.see_calendar(lines[at..at + 5]) }
     if line.starts_with("Burst on ") { referee.see_forecast(lines[at + 1..]) }
+    if line.starts_with("You ") and (line == "You hold." or line.contains(" a pod of ")) {
+      referee.see_reaction(lines[at + 1])
+    }
+
     if line.starts_with("  ") { continue }
     rest = lines[at + 1..]
     referee.see(line, rest[..rest.find_where(next => not next.starts_with("  ")) else rest.size])

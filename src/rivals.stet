@@ -51,6 +51,7 @@ fn chance_of(move: Move, options: [Option]) -> F64 {
 pub fn read_move(hunches: Forecast, board: Board, tree: Tree, move: Move) -> Forecast {
   day = board.day_seen_by(tree)
   if day < board.day { return hunches }  // Its card has been turned over already.
+  if board.is_doubted(tree) { return hunches }
   hunches.weighed(day, card => {
     chance_of(move, preferences(board, tree, hunches.knowing(day, card)))
   })

@@ -38,3 +38,48 @@ test "a rival waits for its good day, and gambles on the last one" {
   expect move_on(0, :ceiba, to_estuary) == :burst(:medium)
   expect move_on(6, :ceiba, to_estuary) == :burst(:large)
 }
+
+// It's Monday of week 2, and the trees see Monday to Thursday. In week 1 this tree burst a pod into
+// the forest, which was a bluff if it did so on its own day.
+fn after_a_wasted_pod(waster: Tree, is_bluff: Bool) -> Board {
+  var game = Game.new([Week { cards: [to_forest; 7], seen_days: [0, 1, 2, 3] }; 4])
+  day = if is_bluff { game.board.day_seen_by(waster) } else { 4 }
+  while game.board.stage() != :next_week {
+    match game.board.stage() {
+      :turn(tree) =>
+        game.play(if tree == waster and game.board.day == day { :burst(:small) } else { :hold })
+      else => _ = game.end_day()
+    }
+  }
+
+  game.start_next_week()
+  expect game.board.is_doubted(waster) == is_bluff
+  game.board
+}
+
+test "a move on a tree's own day, or before it, changes the hunches only if that tree is believed" {
+  tree = each(Tree.all)
+  move = each(Move.hold, Move.burst(:large))
+  blank = Forecast.blank()
+  expect read_move(blank, after_a_wasted_pod(tree, is_bluff: true), tree, move) == blank
+  expect read_move(blank, after_a_wasted_pod(tree, is_bluff: false), tree, move) != blank
+}
+
+test "holding is worth less when the clue to come is a doubted tree's" {
+  holding = [true, false].map(is_bluff => {
+    preferences(after_a_wasted_pod(:ceiba, is_bluff), :randu, Forecast.blank())[0].worth
+  })
+
+  expect holding[0] < holding[1]
+}
+
+test "a doubted tree goes by the hunches, and waits for clues, just as a believed one does" {
+  tree = each(Tree.ceiba, Tree.randu, Tree.onyina)
+  weighed = [true, false].map(is_bluff => {
+    board = after_a_wasted_pod(tree, is_bluff)
+    hunches = Forecast.blank().knowing(0, to_estuary)
+    preferences(board, tree, hunches)
+  })
+
+  expect weighed[0] == weighed[1]
+}

@@ -7,7 +7,7 @@ import ./scoring
 import ./screen { day_name }
 import ./seeds { Place, Pod }
 import ./trees { Tree }
-import ./weather { Card, Day }
+import ./weather { Card }
 
 // Such as "a, b or c".
 pub fn listed(items: [Text], conjunction: Str) -> Text {
@@ -40,9 +40,11 @@ pub fn move_made(board: Board, tree: Tree, move: Move) -> Text {
 }
 
 // Tells the player what a move on their own day gave away.
-pub fn rivals_react(before: Forecast, after: Forecast, today: Day) -> Text {
-  was = screen.percent(before.odds(today).clearings.sum())
-  now = screen.percent(after.odds(today).clearings.sum())
+pub fn rivals_react(board: Board, before: Forecast, after: Forecast) -> Text {
+  if board.is_doubted(:you) { return "The rivals doubt you, and read nothing into it." }
+
+  was = screen.percent(before.odds(board.day).clearings.sum())
+  now = screen.percent(after.odds(board.day).clearings.sum())
   "The rivals are watching. Their odds that today reaches a clearing: {was} -> {now}."
 }
 

@@ -114,8 +114,8 @@ test "the longest list of clearings goes on under itself, within 80 columns" {
 
 test "the longest sentences fit in 80 columns" {
   certain = Forecast.blank().knowing(0, wet_east)
-  expect rivals_react(certain, certain, 0).ends_with("100% -> 100%.")
-  expect rivals_react(certain, certain, 0).size <= 80
+  expect rivals_react(new_game().board, certain, certain).ends_with("100% -> 100%.")
+  expect rivals_react(new_game().board, certain, certain).size <= 80
 
   // A whole season's seeds are never aloft at once, but the line would fit even then.
   expect fluff_line(seeds.Crop.new().pods, :in_air(Square { x: 5, y: 3 })).size <= 80
