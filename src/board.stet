@@ -38,6 +38,19 @@ pub type Board {
     }
   }
 
+  // A standing changes only as a card is turned over, and then by that card and the public board.
+  claim every method {
+    is_turned_over = @past_cards.size == (old @past_cards).size + 1
+    every tree: Tree {
+      @doubted[Int(tree)]
+        == if is_turned_over {
+          (old self).is_doubted_after(tree, @past_cards[@past_cards.size - 1])
+        } else {
+          (old @doubted)[Int(tree)]
+        }
+    }
+  }
+
   claim @past_cards.size == @day or (@day == 6 and @past_cards.size == 7)
 
   // Today's turns have gone round in order from the first tree, and no later day has any.
@@ -53,6 +66,7 @@ pub type Board {
 
 pub fn Board.new(seen_days: SeenDays) -> Board {
   claim result.scores == [0, 0, 0, 0] and result.week == 0 and result.day == 0
+  claim result.doubted == [false, false, false, false]
   claim every pod in result.crop.pods { pod.place == :in_pod }
 
   Board { seen_days }
@@ -150,6 +164,20 @@ pub fn Board.play(edit self, move: Move) {
   @turns.push(Turn { day: @day, tree, move })
 }
 
+// Whether the rules have a tree doubted once this card has been turned over.
+pub spec fn Board.is_doubted_after(self, tree: Tree, card: Card) -> Bool {
+  has_burst_on_its_day = @seen_days[Int(tree)] == @day
+    and any size: PodSize { @turns.has(Turn { day: @day, tree, move: :burst(size) }) }
+  if not has_burst_on_its_day or not card.rains { return @doubted[Int(tree)] }
+
+  // These are the four gusts that lead from the grove to a clearing.
+  if (card.toward, card.strength) is (:north, 1) | (:east | :south | :west, 2) { return false }
+
+  // It could have held if each pod that's still shut, and the one it burst, had a later day.
+  still_shut = PodSize.all.count(size => @allows(tree, :burst(size)))
+  @doubted[Int(tree)] or still_shut + 1 <= 6 - @day
+}
+
 // What today's card, as it's turned over, shows of the move that a tree has made today.
 pub fn Board.verdict(self, tree: Tree, card: Card) -> Verdict? {
   has_burst = @turns.any(turn => turn.day == @day and turn.tree == tree and turn.move != :hold)
@@ -169,6 +197,17 @@ pub fn Board.end_day(edit self, card: Card) {
   claim every tree: Tree {
     @score(tree)
       == (old self).score(tree) + if old @day == 6 { scoring.points(@crop, tree) } else { 0 }
+  }
+
+  // No tree falls under doubt on a Sunday, or for a card that it hadn't seen, or for a good one.
+  claim every tree: Tree {
+    if @is_doubted(tree) and not (old self).is_doubted(tree) {
+      old @day != 6
+        and card.rains
+        and @day_seen_by(tree) == old @day
+        and land.grove.blown_by(card) is some(square)
+        and every clearing: land.Clearing { not clearing.covers(square) }
+    }
   }
 
   for tree in Tree.all {

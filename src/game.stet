@@ -20,13 +20,25 @@ pub type Game { season: [Week; weeks_per_season], pub readonly board: Board }
     every pod in @board.crop.pods { pod.place is not :in_air(_) }
   }
 
-  // This repeats the board's rule, which a method could get round by replacing the whole board.
+  // These repeat the board's rules, which a method could get round by replacing the whole board.
   claim every method {
     is_scored = (old @board.past_cards).size == 6 and @board.past_cards.size == 7
     every tree: Tree {
       @board.scores[Int(tree)]
         == (old @board.scores)[Int(tree)]
           + if is_scored { scoring.owed(@board.crop, tree) } else { 0 }
+    }
+  }
+
+  claim every method {
+    is_turned_over = @board.past_cards.size == (old @board.past_cards).size + 1
+    every tree: Tree {
+      @board.doubted[Int(tree)]
+        == if is_turned_over {
+          (old @board).is_doubted_after(tree, @board.past_cards[@board.past_cards.size - 1])
+        } else {
+          (old @board.doubted)[Int(tree)]
+        }
     }
   }
 

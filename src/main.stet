@@ -80,6 +80,18 @@ fn your_turn(edit session: Session, edit input: io.Reader) {
     last ask returned typed and typed == move or playing.board().ripe_pods(:you).is_empty()
   }
 
+  // Your odds and forecast are drawn from your own view and the rivals' hunches, and nothing else.
+  claim before screen.position(shown, hunches) {
+    identical(shown, (old session).your_view()) and identical(hunches, (old session).hunches)
+  }
+
+  claim before screen.forecast_table(shown, hunches) {
+    identical(shown, (old session).your_view()) and identical(hunches, (old session).hunches)
+  }
+
+  // Whatever you've asked for at the prompt, your move is made in the game as it was.
+  claim before Session.play_yours(playing, _) { identical(playing, old session) }
+
   view = session.your_view()
   today = view.board.day
   pods = view.board.ripe_pods(:you)

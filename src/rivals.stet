@@ -49,6 +49,8 @@ fn chance_of(move: Move, options: [Option]) -> F64 {
 // Updates the hunches, which are what anyone could guess from this week's public play, for a move
 // that's about to be made. A card grows likelier the better it would explain the move.
 pub fn read_move(hunches: Forecast, board: Board, tree: Tree, move: Move) -> Forecast {
+  claim if board.is_doubted(tree) { identical(result, hunches) }
+
   day = board.day_seen_by(tree)
   if day < board.day { return hunches }  // Its card has been turned over already.
   if board.is_doubted(tree) { return hunches }
