@@ -503,6 +503,14 @@ test "a referee agrees with every turn, map, chance, score and winner that's pri
   })
 }
 
+test "the referee agrees with a season in which the hunches add up to a chance of just 12.5%"
+    with scenarios {
+  on_machine(() => {
+    text = transcript("f\n\n".repeat(31), seed: 428)
+    referee.check_season(text, hunches_behind(text, 428))
+  })
+}
+
 // The lines that play these days without a mistake. A pick that isn't allowed becomes a hold.
 fn lines_to_play(weeks: [[Typed; 7]; 4]) -> List<Text> {
   var lines = List<Text>()

@@ -239,12 +239,13 @@ fn Referee.odds(self, burst_day: Int) -> [F64; 8] {
   odds
 }
 
+// A chance of just 12.5% may be shown either way, and adding it up can leave it a hair to one side.
 fn is_shown_as(chance: F64, shown: Str) -> Bool {
   match shown {
     "-" => chance == 0.0
     "<1%" => 0.0 < chance < 0.01
     ">99%" => 0.99 < chance < 1.0
-    else => (F64(number(shown.trim_suffix("%"))) - 100.0 * chance).abs() <= 0.5
+    else => (F64(number(shown.trim_suffix("%"))) - 100.0 * chance).abs() <= 0.5 + 1e-12
   }
 }
 
