@@ -3,7 +3,7 @@
 set -e
 
 # Enough lines for any season. Bursts that aren't allowed are refused, and the next line is read.
-for _ in $(seq 40); do printf 'h\n5\n\n3\n2\n'; done > moves
+for _ in $(seq 40); do printf 'h\n5\nf\n\n3\n2\n'; done > moves
 
 for seed in 0 1 2 -7 9223372036854775807; do
   "$PROGRAM" --seed="$seed" < moves > out
@@ -28,6 +28,12 @@ cmp first again
 
 # Without a seed the weather is new.
 test "$(for _ in 1 2 3; do "$PROGRAM" < /dev/null | tail -n 1; done | sort -u | wc -l)" -gt 1
+
+# A flood of forecasts changes nothing.
+"$PROGRAM" --seed 1 < moves | tail -n 30 > plain
+{ yes f | head -n 20000; cat moves; } | "$PROGRAM" --seed 1 > out
+test "$(grep -c '^Burst on ' out)" -gt 20000
+tail -n 30 out | cmp - plain
 
 # A huge line and bytes that aren't text are just mistakes.
 { head -c 20000000 /dev/zero | tr '\0' 5; printf '\n\377\376\n'; cat moves; } | "$PROGRAM" --seed 1 > out
