@@ -576,7 +576,7 @@ test "at every prompt of a season, a wrong line is told the right reason, and ch
   })
 }
 
-test "at every prompt of a season, asking for a forecast twice gets one answer, and changes nothing" (
+test "at every prompt of a season, two forecasts are the same, and change nothing" (
   seed: Int,
   weeks: [[Typed; 7]; 4],
 ) with scenarios {

@@ -1,4 +1,3 @@
-import arrays
 import ./game { Game }
 import ./weather { Direction, Strength, Week }
 
@@ -123,11 +122,9 @@ test "the longest sentences fit in 80 columns" {
 
 test "a rival that tells the truth is believed again, and only then is it mentioned" {
   to_forest = Card { toward: :east, strength: 1, rains: true }
-  var game = Game.new(arrays.map([to_forest, to_forest, wet_east, wet_east], card => {
-    Week { cards: [card; 7], seen_days: [2, 0, 1, 5] }
-  }))
-
-  var last_lines = List<Text>()
+  bad = Week { cards: [to_forest; 7], seen_days: [2, 0, 1, 5] }
+  good = Week { ..bad, cards: [wet_east; 7] }
+  var game = Game.new([bad, bad, good, good]), last_lines = List<Text>()
   for week in 0..4 {
     if week > 0 { game.start_next_week() }
     monday = tell_day(edit game, [:burst(:small), :hold, :hold, :hold]).lines()
