@@ -1,7 +1,11 @@
 # Notes
 
 ## Open questions about the spec
-None.
+- **Should the brackets on the "Scores:" line count seeds that are still in the air?** They were
+  asked to count every pod that has burst. But where airborne seeds fall depends on cards that I
+  haven't seen, so the true payment would give those away, against rule 6. Rule 6 is kept: such
+  seeds count only when my own card says where they fall. While any others are in the air, Sunday
+  can pay more or less than the brackets say, even if no more pods burst.
 
 ## Rules that must always hold
 1. Every seed is in a pod, in the air, on the ground or off the map, and the total never changes.
@@ -17,6 +21,9 @@ None.
    the card is turned over.
 10. My odds and forecast depend only on my own card and public play.
 11. Asking for a forecast changes nothing: the game goes on as if I hadn't.
+12. Showing the score changes nothing in the game. Points are paid only on Sunday night.
+13. The numbers in brackets on the "Scores:" line never add up to more than the clearings are worth.
+14. The "Scores:" line fits in 80 columns.
 
 ## Other rules
 The game's help has the main rules. These are the rest.
@@ -31,6 +38,11 @@ The game's help has the main rules. These are the rest.
 - Trees that tie for a clearing share its worth, rounded down.
 - Trees that tie on points share the season.
 - In the week's scores, a list of clearings that's too long for 80 columns goes on under its first.
+- The "Scores:" line comes once a turn, under the map's "Seeds:" line, and not at the end of a week.
+  Its order is always You, Ceiba, Randu, Onyina, and a doubted tree has no "?" there.
+- Its brackets count the seeds on the ground. On the day that you've seen, if your card has rain,
+  they also count the seeds in the air, where that rain will drop them. The map doesn't, so the
+  brackets can then differ from what its holders would be paid.
 - The rivals' hunches start afresh each week, but doubt carries over.
 - Your odds and forecast go by those hunches, except that your card alone counts for your own day.
 - A forecast's "Any" is added up before rounding, so it can differ from the sum of what's shown.
