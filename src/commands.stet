@@ -16,6 +16,9 @@ pub const help = """
   Each Sunday night, a clearing (a to f) pays its worth to the tree with the most
   seeds in it, counting earlier weeks. Ties share it. The map shows the holder's
   initial, or = for a tie. The most points after four weeks wins.
+  On your turn, "Scores" gives each tree's points from the weeks that are over,
+  and in brackets what Sunday night will pay it if no more pods burst. Seeds in
+  the air aren't counted.
 
   Each tree sees one day's card in advance, marked [ ] in the calendar. On that
   day it moves first, and the others can follow it. So watch what your rivals do,

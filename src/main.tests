@@ -340,6 +340,78 @@ test "in a season with no bluff, the rivals move just as they did before there w
   })
 }
 
+fn scores_in(text: Str) -> List<Text> {
+  text.lines().filter(line => line.starts_with("Scores:")).map(line => "{line}")
+}
+
+test "the scores come straight under the count of seeds, and start at 0" with scenarios {
+  on_machine(() => {
+    expect transcript("").contains("""
+      Seeds: 160 in pods + 0 in the air + 0 on the ground + 0 off the map = 160
+      Scores: You 0 (+0), Ceiba 0 (+0), Randu 0 (+0), Onyina 0 (+0)
+
+               Mon      Tue
+      """)
+  })
+}
+
+test "the scores come once a turn, and not after a forecast, help or a mistake" with scenarios {
+  on_machine(() => {
+    shown = scores_in(transcript("h\nh\n5\nh\n"))
+    expect shown.size == 5
+    expect shown[4] == "Scores: You 0 (+6), Ceiba 0 (+0), Randu 0 (+6), Onyina 0 (+4)"
+    expect scores_in(transcript("h\nh\n5\nh\nf\nhelp\nx\n")) == shown
+  })
+}
+
+test "the brackets share a tied clearing, rounded down" with scenarios {
+  on_machine(() => {
+    expect scores_in(transcript("h\n3\nh\nh\n5\nh\n", seed: 29))[6..]
+      == ["Scores: You 0 (+2), Ceiba 0 (+2), Randu 0 (+4), Onyina 0 (+2)"]
+  })
+}
+
+test "the scores carry on from week to week, and Sunday pays what was in the brackets"
+    with scenarios {
+  on_machine(() => {
+    to_monday = "2\n3\n5\n\n"
+    monday = transcript(to_monday, seed: 290)
+    expect last_names(monday).starts_with("You? ")
+    expect scores_in(monday).last()
+      == "Scores: You 0 (+0), Ceiba 15 (+15), Randu 5 (+5), Onyina 8 (+8)"
+
+    to_sunday = "{to_monday}5\n{"h\n".repeat(5)}"
+    expect scores_in(transcript(to_sunday, seed: 290)).last()
+      == "Scores: You 0 (+6), Ceiba 15 (+21), Randu 5 (+5), Onyina 8 (+14)"
+
+    lines = transcript("{to_sunday}h\n", seed: 290).lines()
+    top = lines.find_last("       Score  Week") else panic("a week has ended")
+    expect lines[top + 1..top + 5].map(row => row.words().list()[..3].join(" "))
+      == ["Ceiba 36 +21", "Onyina 22 +14", "Randu 10 +5", "You 6 +6"]
+
+    expect scores_in(transcript("{to_sunday}h\n\nh\nh\n", seed: 290)).last()
+      == "Scores: You 6 (+6), Ceiba 36 (+17), Randu 10 (+5), Onyina 22 (+18)"
+  })
+}
+
+test "there's no line of scores once your pods are gone, or at the end of a week" with scenarios {
+  on_machine(() => {
+    rest = transcript("5\n3\n2\n").cut_text("-- Thursday --").1 else ""
+    expect scores_in(rest).is_empty()
+    expect rest.ends_with("""
+      Seeds: 120 in pods + 0 in the air + 40 on the ground + 0 off the map = 160
+
+             Score  Week
+      Randu     11   +11  Anthill 5 (tied), Burn 6 (tied)
+      Ceiba      9    +9  Anthill 5 (tied), Camp 4
+      You        8    +8  Estuary 8
+      Onyina     6    +6  Burn 6 (tied)
+
+      {week_prompt}{farewell}
+      """)
+  })
+}
+
 test "a prompt is shown before its answer is read" with scenarios {
   on_machine(() => {
     process = start_command("--seed 3")

@@ -325,6 +325,16 @@ fn Referee.see_calendar(self, rows: [Str]) {
   }
 }
 
+// `line` follows `above`. It has to be the scores on your turn under a map, and nowhere else.
+fn Referee.see_scores(self, above: Str, line: Str) {
+  is_due = above.starts_with("Seeds: ") and @waiting.first() == 0
+  expect line.starts_with("Scores:") == is_due
+  if not is_due { return }
+
+  entries = List.filled_by(4, tree => "{names[tree]} {@scores[tree]} (+{@points(tree)})")
+  expect line == "Scores: {entries.join(", ")}"
+}
+
 // `listed` is such as "Anthill 10, Burn 6 (tied)", with any spacing.
 fn Referee.see_clearings_held(self, tree: Int, listed: Str) {
   var held = List<Text>()
@@ -385,6 +395,7 @@ pub fn check_season(printed: Str, take hunches: List<Hunches>) {
   for at, line in lines {
     expect line.size <= 80
     if line.starts_with("Seeds: ") { referee.see_map(lines[at - 9..at]) }
+    if at > 0 { referee.see_scores(lines[at - 1], line) }
     if line.starts_with("Weather ") { referee.see_calendar(lines[at..at + 5]) }
     if line.starts_with("Burst on ") { referee.see_forecast(lines[at + 1..]) }
     if line.starts_with("You ") and (line == "You hold." or line.contains(" a pod of ")) {

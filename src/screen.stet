@@ -141,9 +141,19 @@ pub fn calendar(view: View) -> Text {
   rows.join("\n")
 }
 
+// Each tree's score from the weeks that are over, and what it stands to be paid on Sunday night.
+fn scores_line(view: View) -> Text {
+  entries = Tree.all.map(tree => {
+    "{tree.title} {view.board.score(tree)} (+{scoring.points(view.board.crop, tree)})"
+  })
+
+  "Scores: {entries.join(", ")}"
+}
+
 // What the player has to go on. The odds read the clues just as a rival does.
 pub fn position(view: View, hunches: Forecast) -> Text {
-  "{map(view.board, view.outlook(hunches).odds(view.board.day))}\n\n{calendar(view)}"
+  odds = view.outlook(hunches).odds(view.board.day)
+  "{map(view.board, odds)}\n{scores_line(view)}\n\n{calendar(view)}"
 }
 
 // A right-aligned cell for each clearing, under its name, and one for any of them.

@@ -20,7 +20,7 @@ fn midweek() -> Game {
   game
 }
 
-test "the position shows the map, the odds and the week so far" {
+test "the position shows the map, the odds, the scores and the week so far" {
   expect position(midweek().view(:you), Forecast.blank()) == """
     +------------- N -------------+  Clearing  Worth You Ceiba Randu Onyina  Odds
     |  ^^  ^^  a   a   ^^  b   b  |  a Anthill    10   .     .     .      .     -
@@ -32,6 +32,7 @@ test "the position shows the map, the odds and the week so far" {
     |  ^^  f   f   ^^  ^^  ^^  ^^ |  ^ forest                                   -
     +------------- S -------------+    off the map                              -
     Seeds: 147 in pods + 3 in the air + 10 on the ground + 0 off the map = 160
+    Scores: You 0 (+4), Ceiba 0 (+4), Randu 0 (+0), Onyina 0 (+0)
 
              Mon      Tue      Wed      Thu      Fri      Sat      Sun      Pods
     Weather  E2 rain  N2 dry   E2 rain  ?        ?        ?        ?? rain
