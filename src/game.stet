@@ -52,6 +52,14 @@ pub fn View.outlook(self, hunches: Forecast) -> Forecast {
   hunches.knowing(@board.day_seen_by(@tree), @card)
 }
 
+// What Sunday night will pay a tree if no more pods burst, as far as this view can tell. Seeds in
+// the air count only if its own card drops them today, since any other fall would give a card away.
+pub fn View.points_due(self, tree: Tree) -> Int {
+  var crop = copy @board.crop
+  if @board.day == @board.day_seen_by(@tree) { crop.blow(@card) }
+  scoring.points(crop, tree)
+}
+
 pub fn Game.new(season: [Week; weeks_per_season]) -> Game {
   claim result.season == season and result.board == Board.new(season[0].seen_days)
 

@@ -185,3 +185,36 @@ test "a burst on a tree's own day is judged by that day's card, whatever the day
     }
   }
 }
+
+test "the points due are what Sunday pays if all hold, unless that turns on an unseen card" (
+  seed: Int,
+  moves: List<Move>,
+) {
+  var game = Game.deal(seed), played = 0
+  while game.board.stage() != :game_over {
+    match game.board.stage() {
+      :turn(tree) => {
+        if tree == :you { check_points_due(game) }
+        move = if moves.is_empty() { Move.hold } else { moves[played % moves.size] }
+        game.play(move) catch _ { game.play(:hold) }
+        played += 1
+      }
+      :gust => _ = game.end_day()
+      else => game.start_next_week()
+    }
+  }
+}
+
+fn check_points_due(game: Game) {
+  view = game.view(:you)
+  due = Tree.all.map(tree => view.points_due(tree))
+  sees_rain = game.board.day_seen_by(:you) == game.board.day and view.card.rains
+  if game.board.crop.census().in_air > 0 and not sees_rain {
+    expect due == Tree.all.map(tree => scoring.points(game.board.crop, tree))
+    return
+  }
+
+  var ended = copy game
+  hold_all_week(edit ended)
+  expect due == Tree.all.map(tree => ended.board.score(tree) - game.board.score(tree))
+}

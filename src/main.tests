@@ -394,6 +394,27 @@ test "the scores carry on from week to week, and Sunday pays what was in the bra
   })
 }
 
+test "the brackets leave out seeds in the air that a card you haven't seen will drop"
+    with scenarios {
+  on_machine(() => {
+    expect transcript("h\nh\n5\n").contains("""
+      Seeds: 145 in pods + 15 in the air + 0 on the ground + 0 off the map = 160
+      Scores: You 0 (+0), Ceiba 0 (+0), Randu 0 (+0), Onyina 0 (+0)
+      """)
+  })
+}
+
+test "the brackets count seeds in the air that your own card will drop today" with scenarios {
+  on_machine(() => {
+    text = transcript("h\n".repeat(5), seed: 40)
+    expect text.contains("You see Saturday's card: a gust 2 squares south, then rain.")
+    expect text.contains("""
+      Seeds: 149 in pods + 11 in the air + 0 on the ground + 0 off the map = 160
+      Scores: You 0 (+0), Ceiba 0 (+0), Randu 0 (+6), Onyina 0 (+4)
+      """)
+  })
+}
+
 test "there's no line of scores once your pods are gone, or at the end of a week" with scenarios {
   on_machine(() => {
     rest = transcript("5\n3\n2\n").cut_text("-- Thursday --").1 else ""

@@ -170,12 +170,16 @@ fn Referee.judge(edit self, gust: Gust) -> Text? {
   "  {name} was bluffing, and is doubted."
 }
 
+fn Referee.blown_by(self, gust: Gust) -> List<Cloud> {
+  @aloft.map(cloud => Cloud { ..cloud, x: cloud.x + gust.dx, y: cloud.y + gust.dy })
+}
+
 fn Referee.see_gust(edit self, day: Str, card: Str, told: [Str]) {
   expect day == days[@today()] and @waiting.is_empty()
   expect @today() != @seen_days[0] or card == @your_card
 
   gust = gust_of(card)
-  blown = @aloft.map(cloud => Cloud { ..cloud, x: cloud.x + gust.dx, y: cloud.y + gust.dy })
+  blown = @blown_by(gust)
   if @judge(gust) is some(verdict) {
     expect told[told.size - 1] == verdict
     check_clouds(blown, gust.rains, told[..told.size - 1])
@@ -331,7 +335,14 @@ fn Referee.see_scores(self, above: Str, line: Str) {
   expect line.starts_with("Scores:") == is_due
   if not is_due { return }
 
-  entries = List.filled_by(4, tree => "{names[tree]} {@scores[tree]} (+{@points(tree)})")
+  // You know where the seeds in the air will fall only if you've seen today's card, and it rains.
+  var known = copy self
+  gust = gust_of(@your_card)
+  if @today() == @seen_days[0] and gust.rains {
+    known.landed += @blown_by(gust).filter(cloud => is_on_map(cloud.x, cloud.y))
+  }
+
+  entries = List.filled_by(4, tree => "{names[tree]} {@scores[tree]} (+{known.points(tree)})")
   expect line == "Scores: {entries.join(", ")}"
 }
 

@@ -144,7 +144,7 @@ pub fn calendar(view: View) -> Text {
 // Each tree's score from the weeks that are over, and what it stands to be paid on Sunday night.
 fn scores_line(view: View) -> Text {
   entries = Tree.all.map(tree => {
-    "{tree.title} {view.board.score(tree)} (+{scoring.points(view.board.crop, tree)})"
+    "{tree.title} {view.board.score(tree)} (+{view.points_due(tree)})"
   })
 
   "Scores: {entries.join(", ")}"

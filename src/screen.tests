@@ -5,6 +5,7 @@ expect [0.0, 0.004, 0.125, 0.996, 1.0].map(chance => percent(chance))
   == ["-", "<1%", "13%", ">99%", "100%"]
 
 // It's your turn on Wednesday. You and Ceiba tied on Monday, and Randu's seeds are in the air.
+// Your card will drop them in the Burn.
 fn midweek() -> Game {
   to_estuary = Card { toward: :east, strength: 2, rains: true }
   var cards = [to_estuary; 7]
@@ -32,7 +33,7 @@ test "the position shows the map, the odds, the scores and the week so far" {
     |  ^^  f   f   ^^  ^^  ^^  ^^ |  ^ forest                                   -
     +------------- S -------------+    off the map                              -
     Seeds: 147 in pods + 3 in the air + 10 on the ground + 0 off the map = 160
-    Scores: You 0 (+4), Ceiba 0 (+4), Randu 0 (+0), Onyina 0 (+0)
+    Scores: You 0 (+4), Ceiba 0 (+4), Randu 0 (+12), Onyina 0 (+0)
 
              Mon      Tue      Wed      Thu      Fri      Sat      Sun      Pods
     Weather  E2 rain  N2 dry   E2 rain  ?        ?        ?        ?? rain
