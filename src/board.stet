@@ -38,6 +38,11 @@ pub type Board {
     }
   }
 
+  // No week pays a tree more than the six clearings are worth.
+  claim every score in @scores {
+    0 <= score <= 46 * (@week + if @past_cards.size == 7 { 1 } else { 0 })
+  }
+
   // A standing changes only as a card is turned over, and then by that card and the public board.
   claim every method {
     is_turned_over = @past_cards.size == (old @past_cards).size + 1

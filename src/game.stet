@@ -52,12 +52,53 @@ pub fn View.outlook(self, hunches: Forecast) -> Forecast {
   hunches.knowing(@board.day_seen_by(@tree), @card)
 }
 
+// The seeds, as far ahead as a tree can follow them: through today's gust, if it has seen the card.
+fn View.foreseen_crop(self) -> seeds.Crop {
+  claim result.pods
+    == if @board.seen_days[Int(@tree)] == @board.day {
+      @board.crop.pods.map(pod => seeds.Pod { ..pod, place: pod.place.after(@card) })
+    } else {
+      @board.crop.pods
+    }
+
+  var crop = copy @board.crop
+  if @board.day == @board.day_seen_by(@tree) { crop.blow(@card) }
+  crop
+}
+
 // What Sunday night will pay a tree if no more pods burst, as far as this view can tell. Seeds in
 // the air count only if its own card drops them today, since any other fall would give a card away.
 pub fn View.points_due(self, tree: Tree) -> Int {
-  var crop = copy @board.crop
-  if @board.day == @board.day_seen_by(@tree) { crop.blow(@card) }
-  scoring.points(crop, tree)
+  claim result == scoring.owed(@foreseen_crop(), tree)
+  claim 0 <= result <= 46
+
+  scoring.points(@foreseen_crop(), tree)
+}
+
+pub proof fn points_due_never_top_what_the_map_is_worth(view: View) {
+  claim view.points_due(:you)
+      + view.points_due(:ceiba)
+      + view.points_due(:randu)
+      + view.points_due(:onyina)
+    <= 46
+
+  scoring.a_week_pays_at_most_what_the_map_is_worth(view.foreseen_crop())
+}
+
+// If no seed is in the air, or your own card drops them all today, the points due aren't a guess.
+// They're owed after today's real gust, which leaves nothing in the air for a later one to move.
+pub proof fn points_due_come_true(game: Game, tonight: seeds.Crop, tree: Tree) {
+  require {
+    today = game.season[game.board.week].cards[game.board.day]
+    tonight.pods
+      == game.board.crop.pods.map(pod => seeds.Pod { ..pod, place: pod.place.after(today) })
+  }
+
+  require (game.board.seen_days[0] == game.board.day and game.view(:you).card.rains)
+    or every pod in game.board.crop.pods { pod.place is not :in_air(_) }
+
+  claim game.view(:you).points_due(tree) == scoring.owed(tonight, tree)
+  claim every pod in tonight.pods { pod.place is not :in_air(_) }
 }
 
 pub fn Game.new(season: [Week; weeks_per_season]) -> Game {

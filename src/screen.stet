@@ -141,13 +141,17 @@ pub fn calendar(view: View) -> Text {
   rows.join("\n")
 }
 
-// Each tree's score from the weeks that are over, and what it stands to be paid on Sunday night.
-fn scores_line(view: View) -> Text {
-  entries = Tree.all.map(tree => {
-    "{tree.title} {view.board.score(tree)} (+{view.points_due(tree)})"
-  })
+// A tree's score from the weeks that are over, and what it stands to be paid on Sunday night.
+fn score_entry(view: View, tree: Tree) -> Text {
+  claim result.size <= tree.title.size + " 184 (+46)".size
 
-  "Scores: {entries.join(", ")}"
+  "{tree.title} {view.board.score(tree)} (+{view.points_due(tree)})"
+}
+
+fn scores_line(view: View) -> Text {
+  claim result.size <= 80
+
+  "Scores: {Tree.all.map(tree => score_entry(view, tree)).join(", ")}"
 }
 
 // What the player has to go on. The odds read the clues just as a rival does.
