@@ -15,6 +15,10 @@ or `f` for the odds of each day that's left, `help` or `quit`. Your odds go by y
 the hunches that the rivals draw from this week's moves. The game prints its full rules as it
 starts. It lasts four weeks, and needs 80 columns.
 
+On each of your turns, the "Scores:" line gives each tree's points from the weeks that are over, and
+in brackets what Sunday night will pay it if no more pods burst. Seeds in the air count only if
+you've seen today's card and it has rain, since otherwise the brackets would give away the weather.
+
 To leave early with the seed, so that you can play the same weather again, type `quit`. Ctrl-C
 prints no seed.
 
@@ -29,6 +33,7 @@ W  d   d   ^^  @@  ^^  e   e  E  d Delta       6   .     .     .      .   16%
 |  ^^  f   f   ^^  ^^  ^^  ^^ |  ^ forest                                 54%
 +------------- S -------------+    off the map                             4%
 Seeds: 145 in pods + 0 in the air + 15 on the ground + 0 off the map = 160
+Scores: You 0 (+6), Ceiba 0 (+0), Randu 0 (+6), Onyina 0 (+4)
 
          Mon      Tue      Wed      Thu      Fri      Sat      Sun      Pods
 Weather  E2 rain  E1 rain  E2 dry   N1 rain  W1 dry   ?        ?? rain
@@ -64,18 +69,23 @@ Ceiba follows with a pod of 5.
 - **Scores.** They start at 0 and change only on Sunday night. Each clearing then pays the tree with
   the most seeds on its ground, shares a tie, and never pays more than it's worth. That covers
   counting the seeds and adding up the clearings. The winners are just the trees with the top score.
+- **The score while you play.** The points for the brackets are what the clearings owe for the seeds
+  on the ground, and for those that your own card drops today. If no seed is in the air, or your
+  card has rain for today, that's just what Sunday pays if no more pods burst. The four never add up
+  to more than the clearings' 46. Showing them changes nothing in the game. Which number is printed
+  where, and when the line comes, is only tested.
 - **Doubt.** Every tree starts believed. A standing changes only as a card is turned over, and then
   just as the help says, going by that card and the public board. Nobody falls under doubt on a
   Sunday, on a day that it hadn't seen, or unless that day's rain drops a new pod in the forest. A
   doubted tree's move changes no hunch. That no rival waits for its clue is only tested.
 - **Rivals don't peek.** The move that a rival makes depends only on its own card, the public board
   and hunches that are worked out from public moves.
-- **Nor do you.** The view that the terminal is given has your card, and the map, odds, forecast
-  and calendar on your turn depend only on that card, the public board and the rivals' hunches.
-  Nothing else in the program can ask for a tree's view, except to play a rival's turn. Unless you
-  choose the seed, it's one of too many to try. These proofs stop at the views: `main` holds the
-  seed, and src/game.stet the cards, and that neither gives them away by another route is only
-  tested.
+- **Nor do you.** The view that the terminal is given has your card, and the map, odds, scores,
+  forecast and calendar on your turn depend only on that card, the public board and the rivals'
+  hunches. Nothing else in the program can ask for a tree's view, except to play a rival's turn.
+  Unless you choose the seed, it's one of too many to try. These proofs stop at the views: `main`
+  holds the seed, and src/game.stet the cards, and that neither gives them away by another route is
+  only tested.
 - **Moves.** While you have a pod, the only move that's played for you is the one that your last
   line asked for. Which move a line asks for is only tested. On your turn, the prompt takes every
   move that the rules allow. The game refuses a move only if the tree has no such pod left, and then
@@ -85,8 +95,8 @@ Ceiba follows with a pod of 5.
   around it. Short of that, a season is played to its end unless the input ends or can't be read.
   That `quit` leaves at once is only tested.
 
-The proofs are about the game's values, and not the text that's printed from them. They don't show
-that the program never panics.
+The "Scores:" line is proved to fit in 80 columns. Otherwise the proofs are about the game's values,
+and not the text that's printed from them. They don't show that the program never panics.
 
 ## What's checked at run time
 Nothing is played out of its turn, and Sunday's card has rain. If not, the program panics.
@@ -97,6 +107,9 @@ Nothing is played out of its turn, and Sunday's card has rain. If not, the progr
   count, score and winner, where seeds are said to drift and fall, and who is said to be doubted or
   believed. It has to be told the rivals' hunches for a day that a believed rival has seen, so it
   doesn't check how strong those are. The other wording is tested by examples.
+- **The "Scores:" line.** The referee checks each one, and that it comes under the map on your turn
+  and nowhere else. Weeks are also played out from each of your turns with no more bursts, and have
+  to pay what the brackets said, unless seeds were in the air whose fall you couldn't know.
 - **What's typed.** Every line that's one key away from a command is refused, unless it spells one.
   Wrong lines are typed at every prompt of whole seasons, between weeks too. Each has to get the
   right reason and the same prompt, and leave the rest of the output as it was. A forecast is asked
