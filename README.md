@@ -18,6 +18,7 @@ starts. It lasts four weeks, and needs 80 columns.
 On each of your turns, the "Scores:" line gives each tree's points from the weeks that are over, and
 in brackets what Sunday night will pay it if no more pods burst. Seeds in the air count only if
 you've seen today's card and it has rain, since otherwise the brackets would give away the weather.
+So on other days with seeds in the air, Sunday can pay more or less than the brackets say.
 
 To leave early with the seed, so that you can play the same weather again, type `quit`. Ctrl-C
 prints no seed.
@@ -61,42 +62,37 @@ Ceiba follows with a pod of 5.
   gust moves every airborne seed just as its card says, and rain drops it. Seeds that are down or
   off the map never move again, and none is in the air when a week is scored. Each tree starts with
   one pod of each size for each week.
-- **Weather.** No move changes it, none is dealt once play has begun, and each day's gust is the
+- **Weather.** It's all dealt before play begins, and no move changes it. Each day's gust is the
   card that was dealt for it. A dealt week gives no two trees the same day. That the deal is fair is
   only tested.
 - **Turns.** Each tree has just one turn before each gust, and goes first on the day that it has
   seen. Who goes first on other days is only tested.
 - **Scores.** They start at 0 and change only on Sunday night. Each clearing then pays the tree with
-  the most seeds on its ground, shares a tie, and never pays more than it's worth. That covers
-  counting the seeds and adding up the clearings. The winners are just the trees with the top score.
-- **The score while you play.** The points for the brackets are what the clearings owe for the seeds
-  on the ground, and for those that your own card drops today. If no seed is in the air, or your
-  card has rain for today, that's just what Sunday pays if no more pods burst. The four never add up
-  to more than the clearings' 46. Showing them changes nothing in the game. Which number is printed
-  where, and when the line comes, is only tested.
-- **Doubt.** Every tree starts believed. A standing changes only as a card is turned over, and then
-  just as the help says, going by that card and the public board. Nobody falls under doubt on a
-  Sunday, on a day that it hadn't seen, or unless that day's rain drops a new pod in the forest. A
-  doubted tree's move changes no hunch. That no rival waits for its clue is only tested.
-- **Rivals don't peek.** The move that a rival makes depends only on its own card, the public board
-  and hunches that are worked out from public moves.
-- **Nor do you.** The view that the terminal is given has your card, and the map, odds, scores,
-  forecast and calendar on your turn depend only on that card, the public board and the rivals'
-  hunches. Nothing else in the program can ask for a tree's view, except to play a rival's turn.
-  Unless you choose the seed, it's one of too many to try. These proofs stop at the views: `main`
-  holds the seed, and src/game.stet the cards, and that neither gives them away by another route is
-  only tested.
+  the most seeds on its ground, shares a tie, and never pays more than it's worth. The winners are
+  just the trees with the top score.
+- **The "Scores:" line.** Its brackets count the seeds on the ground, and those that your own card
+  drops today. If no seed is in the air, or you've seen today's card and it has rain, they're just
+  what Sunday pays if no more pods burst. They never add up to more than the 46 that the clearings
+  are worth. The line fits in 80 columns, and showing it changes nothing in the game.
+- **Doubt.** Every tree starts believed. It's doubted, or believed again, only as a card is turned
+  over, and just as the help says. It falls under doubt only on the day that it has seen, when that
+  day's rain drops new pods in the forest, and never on a Sunday. A doubted tree's move changes no
+  hunch. That no rival waits for its clue is only tested.
+- **Rivals don't peek.** A rival's move depends only on its own card and on public play.
+- **Nor do you.** The map, odds, scores, forecast and calendar on your turn depend only on your own
+  card and on public play. Unless you choose the seed, it's one of too many to try. That nothing
+  else that's printed gives away a card or the seed is only tested.
 - **Moves.** While you have a pod, the only move that's played for you is the one that your last
-  line asked for. Which move a line asks for is only tested. On your turn, the prompt takes every
-  move that the rules allow. The game refuses a move only if the tree has no such pod left, and then
-  nothing in it changes. No rival's move is refused. Whatever you ask for before you move, a
-  forecast included, your move is made with the game and the hunches as they were.
-- **Leaving.** No line leaves a season but the word `quit`, whatever its capitals or the blanks
-  around it. Short of that, a season is played to its end unless the input ends or can't be read.
-  That `quit` leaves at once is only tested.
+  line asked for. On your turn you may make any move that the rules allow, and a refused line, help
+  or a forecast changes nothing in the game. A move is refused only if the tree has no such pod
+  left, and no rival's ever is. Which move a line asks for is only tested.
+- **Leaving.** The only command that leaves a season is `quit`. Short of that, a season stops early
+  only if the input ends or can't be read. That `quit` leaves at once is only tested, and so is that
+  a very long line doesn't end the season.
 
-The "Scores:" line is proved to fit in 80 columns. Otherwise the proofs are about the game's values,
-and not the text that's printed from them. They don't show that the program never panics.
+Except where a rule says so, these proofs are about the game and not its printed text. That the
+right words and numbers are printed, in the right place and at the right time, is only tested. The
+proofs also don't show that the program never panics or hangs.
 
 ## What's checked at run time
 Nothing is played out of its turn, and Sunday's card has rain. If not, the program panics.
