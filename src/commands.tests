@@ -73,3 +73,8 @@ test "two commands on one line are refused" {
 test "any line at all means just what it spells" (line: List<u8>) {
   expect parse(line) == meaning(line)
 }
+
+// The help as one line, so that a test doesn't depend on where its lines break.
+fn help_says(words: Str) -> Bool { help.replace("\n", " ").contains(words) }
+
+expect help_says(`a "Not counted yet" line`)

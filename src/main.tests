@@ -433,6 +433,59 @@ test "there's no line of scores once your pods are gone, or at the end of a week
   })
 }
 
+// For each of your turns, the line that comes straight under the scores.
+fn lines_under_scores(text: Str) -> List<Text> {
+  text.split_text("\nScores: ").list()[1..].map(rest => "{rest.lines()[1]}")
+}
+
+test "brackets that show you winning a season that you then lose say what they leave out"
+    with scenarios {
+  on_machine(() => {
+    weeks = ["h\n2\nh\n5\nh\n3\n", "2\n5\n3\n", "h\n5\n2\n3\n", "h\nh\n5\n2\nh\nh\nh\n"]
+    text = transcript(weeks.join("\n"), seed: 438)
+    scores = "Scores: You 18 (+9), Ceiba 18 (+3), Randu 16 (+0), Onyina 8 (+18)"
+    expect scores_in(text).last_items(2) == [scores, scores]
+    for left_out in [
+      "Not counted yet: 7 seeds in the air (You 2, Onyina 5).",
+      "Not counted yet: 5 seeds in the air (Ceiba 3, Randu 2).",
+    ] {
+      expect text.contains("\n{scores}\n{left_out}\n\n         Mon      Tue")
+    }
+
+    expect text.contains("\nCeiba wins the season with 27 points.\n")
+  })
+}
+
+test "seeds in the air aren't counted yet, until the day that your own card drops them"
+    with scenarios {
+  on_machine(() => {
+    text = transcript("h\n".repeat(5), seed: 40)
+    expect lines_under_scores(text)[4..]
+      == ["Not counted yet: 11 seeds in the air (Ceiba 2, Randu 7, Onyina 2).", ""]
+  })
+}
+
+test "a dry card of your own leaves seeds uncounted, which is said once a turn" with scenarios {
+  on_machine(() => {
+    line = "Not counted yet: 12 seeds in the air (Ceiba 7, Randu 5)."
+    text = transcript("{"h\n".repeat(5)}f\nhelp\nx\n", seed: 11)
+    expect text.contains("You see Saturday's card: ") and lines_under_scores(text)[5..] == [line]
+    expect (text.cut_text("-- Saturday --").1 else "").count("Not counted yet:") == 1
+  })
+}
+
+test "nothing is said to be left out when no seed is in the air" with scenarios {
+  on_machine(() => {
+    expect lines_under_scores(transcript("h\nh\n5\nh\n")) == [
+      "",
+      "",
+      "Not counted yet: 5 seeds in the air (Randu 5).",
+      "Not counted yet: 15 seeds in the air (You 5, Randu 5, Onyina 5).",
+      "",
+    ]
+  })
+}
+
 test "a prompt is shown before its answer is read" with scenarios {
   on_machine(() => {
     process = start_command("--seed 3")
