@@ -38,6 +38,9 @@ type Referee {
   order: List<Int> = [],
   waiting: List<Int> = [],
 
+  // The brackets that have been shown with no warning under them, since the last burst this week.
+  promises: List<List<Int>> = [],
+
   score_lines: Int = 0,
   has_ended: Bool = false,
 }
@@ -119,6 +122,7 @@ fn Referee.see_move(edit self, line: Str, tree: Int, seeds: Int?) {
   @burst[tree][@today()] = size
   @in_pods -= size
   @aloft.push(Cloud { tree, seeds: size })
+  @promises.clear()
 }
 
 // `next` is the line after one of your moves.
@@ -140,15 +144,21 @@ fn fate_of(cloud: Cloud, rains: Bool) -> (Int, Int, Text) {
   (cloud.x, cloud.y, "{if rains { "fall in" } else { "drift over" }} the {ground}")
 }
 
+// Such as "You 2, Randu 5".
+fn owners_of(clouds: [Cloud]) -> Text {
+  counts = List.filled_by(4, tree => clouds.filter(it => it.tree == tree).sum(it => it.seeds))
+  [0, 1, 2, 3]
+    .filter(tree => counts[tree] > 0)
+    .map(tree => "{names[tree]} {counts[tree]}")
+    .join(", ")
+}
+
 fn check_clouds(clouds: [Cloud], rains: Bool, told: [Str]) {
   fates = Set.of(clouds.map(cloud => fate_of(cloud, rains)))
   expect told.size == fates.size
   for fate in fates {
     here = clouds.filter(cloud => fate_of(cloud, rains) == fate)
-    counts = List.filled_by(4, tree => here.filter(it => it.tree == tree).sum(it => it.seeds))
-    owners =
-      [0, 1, 2, 3].filter(tree => counts[tree] > 0).map(tree => "{names[tree]} {counts[tree]}")
-    expect told.has("  {counts.sum()} seeds {fate.2} ({owners.join(", ")}).")
+    expect told.has("  {here.sum(cloud => cloud.seeds)} seeds {fate.2} ({owners_of(here)}).")
   }
 }
 
@@ -202,7 +212,9 @@ fn Referee.see_gust(edit self, day: Str, card: Str, told: [Str]) {
   @cards.push(card)
   if day == "Sunday" {
     expect @aloft.is_empty()
-    for tree in 0..4 { @scores[tree] += @points(tree) }
+    paid = List.filled_by(4, tree => @points(tree))
+    for promised in replace(edit @promises, []) { expect promised == paid }
+    for tree in 0..4 { @scores[tree] += paid[tree] }
   }
 }
 
@@ -346,6 +358,27 @@ fn Referee.see_scores(self, above: Str, line: Str) {
   expect line == "Scores: {entries.join(", ")}"
 }
 
+// `line` follows `above`. Under the scores, and nowhere else, it has to own up to seeds in the air.
+fn Referee.see_uncounted(edit self, above: Str, line: Str) {
+  if not above.starts_with("Scores:") {
+    expect not line.starts_with("Not counted yet")
+    return
+  }
+
+  if line == "" {
+    @promises.push(above.split_text("(+").list()[1..].map(rest => number(rest.cut(')').0)))
+  }
+
+  sees_rain = @today() == @seen_days[0] and gust_of(@your_card).rains
+  seeds = @aloft.sum(cloud => cloud.seeds)
+  expect line
+    == if seeds == 0 or sees_rain {
+      ""
+    } else {
+      "Not counted yet: {seeds} seeds in the air ({owners_of(@aloft)})."
+    }
+}
+
 // `listed` is such as "Anthill 10, Burn 6 (tied)", with any spacing.
 fn Referee.see_clearings_held(self, tree: Int, listed: Str) {
   var held = List<Text>()
@@ -406,7 +439,11 @@ pub fn check_season(printed: Str, take hunches: List<Hunches>) {
   for at, line in lines {
     expect line.size <= 80
     if line.starts_with("Seeds: ") { referee.see_map(lines[at - 9..at]) }
-    if at > 0 { referee.see_scores(lines[at - 1], line) }
+    if at > 0 {
+      referee.see_scores(lines[at - 1], line)
+      referee.see_uncounted(lines[at - 1], line)
+    }
+
     if line.starts_with("Weather ") { referee.see_calendar(lines[at..at + 5]) }
     if line.starts_with("Burst on ") { referee.see_forecast(lines[at + 1..]) }
     if line.starts_with("You ") and (line == "You hold." or line.contains(" a pod of ")) {
