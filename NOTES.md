@@ -23,7 +23,9 @@
 11. Asking for a forecast changes nothing: the game goes on as if I hadn't.
 12. Showing the score changes nothing in the game. Points are paid only on Sunday night.
 13. The numbers in brackets on the "Scores:" line never add up to more than the clearings are worth.
-14. The "Scores:" line fits in 80 columns.
+14. The "Scores:" line fits in 80 columns, and so does the "Not counted yet" line.
+15. If my turn has no "Not counted yet" line, and no more pods burst, Sunday pays just what the
+    brackets say.
 
 ## Other rules
 The game's help has the main rules. These are the rest.
@@ -43,6 +45,9 @@ The game's help has the main rules. These are the rest.
 - Its brackets count the seeds on the ground. On the day that you've seen, if your card has rain,
   they also count the seeds in the air, where that rain will drop them. The map doesn't, so the
   brackets can then differ from what its holders would be paid.
+- The "Not counted yet" line comes straight under the "Scores:" line, and nowhere else. It counts
+  all the seeds in the air, even those that your own dry card will blow off the map today. Their
+  owners are in the order of the scores, with no "?", and a tree with none is left out.
 - The rivals' hunches start afresh each week, but doubt carries over.
 - Your odds and forecast go by those hunches, except that your card alone counts for your own day.
 - A forecast's "Any" is added up before rounding, so it can differ from the sum of what's shown.

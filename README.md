@@ -18,7 +18,10 @@ starts. It lasts four weeks, and needs 80 columns.
 On each of your turns, the "Scores:" line gives each tree's points from the weeks that are over, and
 in brackets what Sunday night will pay it if no more pods burst. Seeds in the air count only if
 you've seen today's card and it has rain, since otherwise the brackets would give away the weather.
-So on other days with seeds in the air, Sunday can pay more or less than the brackets say.
+On other days with seeds in the air, Sunday can pay more or less than the brackets say, and a line
+under them tells you so:
+
+    Not counted yet: 5 seeds in the air (Ceiba 3, Randu 2).
 
 To leave early with the seed, so that you can play the same weather again, type `quit`. Ctrl-C
 prints no seed.

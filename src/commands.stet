@@ -18,7 +18,8 @@ pub const help = """
   initial, or = for a tie. The most points after four weeks wins.
   On your turn, "Scores" gives each tree's points from the weeks that are over,
   and in brackets what Sunday night will pay it if no more pods burst. Seeds in
-  the air count only if you've seen today's card, and it has rain.
+  the air count only if you've seen today's card, and it has rain. Whenever the
+  brackets leave some out, a "Not counted yet" line under them says whose.
 
   Each tree sees one day's card in advance, marked [ ] in the calendar. On that
   day it moves first, and the others can follow it. So watch what your rivals do,

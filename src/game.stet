@@ -75,6 +75,13 @@ pub fn View.points_due(self, tree: Tree) -> Int {
   scoring.points(@foreseen_crop(), tree)
 }
 
+// The seeds that the points due leave out: all that are in the air, unless a tree's own card has
+// rain today.
+pub fn View.uncounted_pods(self) -> List<seeds.Pod> {
+  if @board.day == @board.day_seen_by(@tree) and @card.rains { return [] }
+  @board.crop.pods.filter(pod => pod.place is :in_air(_))
+}
+
 pub proof fn points_due_never_top_what_the_map_is_worth(view: View) {
   claim view.points_due(:you)
       + view.points_due(:ceiba)

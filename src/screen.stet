@@ -4,6 +4,7 @@ import ./forecast { Forecast, Odds }
 import ./game { View }
 import ./land { Clearing, Square }
 import ./scoring
+import ./seeds { Pod }
 import ./trees { Tree }
 import ./weather { Card, Day, days_per_week }
 
@@ -154,10 +155,27 @@ fn scores_line(view: View) -> Text {
   "Scores: {Tree.all.map(tree => score_entry(view, tree)).join(", ")}"
 }
 
+// Whose seeds these are, such as "You 2, Randu 5".
+pub fn owners(pods: [Pod]) -> Text {
+  counts = Tree.all.filter_map(tree => {
+    count = pods.filter(pod => pod.tree == tree).sum(pod => pod.size.seeds)
+    if count > 0 { "{tree.title} {count}" } else { none }
+  })
+
+  counts.join(", ")
+}
+
+fn uncounted_line(view: View) -> Text? {
+  pods = view.uncounted_pods()
+  if pods.is_empty() { return none }
+  "Not counted yet: {pods.sum(pod => pod.size.seeds)} seeds in the air ({owners(pods)})."
+}
+
 // What the player has to go on. The odds read the clues just as a rival does.
 pub fn position(view: View, hunches: Forecast) -> Text {
   odds = view.outlook(hunches).odds(view.board.day)
-  "{map(view.board, odds)}\n{scores_line(view)}\n\n{calendar(view)}"
+  warning = if uncounted_line(view) is some(line) { "{line}\n" } else { "" }
+  "{map(view.board, odds)}\n{scores_line(view)}\n{warning}\n{calendar(view)}"
 }
 
 // A right-aligned cell for each clearing, under its name, and one for any of them.

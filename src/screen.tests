@@ -44,6 +44,22 @@ test "the position shows the map, the odds, the scores and the week so far" {
     """
 }
 
+test "the line of seeds that aren't counted fits in 80 columns with all of a week's in the air" {
+  var cards = [Card { toward: :east, strength: 1, rains: true }; 7]
+  for day, toward in [weather.Direction.north, :south, :north] {
+    cards[day] = Card { toward, strength: 1, rains: false }
+  }
+
+  var game = Game.new([Week { cards, seen_days: [4, 0, 1, 5] }; 4])
+  for size in seeds.PodSize.all {
+    for _ in Tree.all { game.play(:burst(size)) }
+    _ = game.end_day()
+  }
+
+  line = "Not counted yet: 40 seeds in the air (You 10, Ceiba 10, Randu 10, Onyina 10)."
+  expect uncounted_line(game.view(:you)) == line and line.size <= 80
+}
+
 test "the calendar shows a tree's own card before its day comes" {
   expect calendar(midweek().view(:onyina)).lines()[1]
     == "Weather  E2 rain  N2 dry   ?        ?        ?        E2 rain  ?? rain"

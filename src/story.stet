@@ -54,11 +54,6 @@ fn ground_at(square: Square) -> Text {
 }
 
 fn fluff_line(pods: [Pod], place: Place) -> Text {
-  owners = Tree.all.filter_map(tree => {
-    count = pods.filter(pod => pod.tree == tree).sum(pod => pod.size.seeds)
-    if count > 0 { "{tree.title} {count}" } else { none }
-  })
-
   fate = match place {
     :in_air(square) => "drift over {ground_at(square)}"
     :on_ground(square) => "fall in {ground_at(square)}"
@@ -66,7 +61,7 @@ fn fluff_line(pods: [Pod], place: Place) -> Text {
     :in_pod => panic("seeds never go back into a pod")
   }
 
-  "  {pods.sum(pod => pod.size.seeds)} seeds {fate} ({owners.join(", ")})."
+  "  {pods.sum(pod => pod.size.seeds)} seeds {fate} ({screen.owners(pods)})."
 }
 
 // Every bluff is called, but the truth is news only from a tree that was doubted.
