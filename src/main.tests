@@ -18,12 +18,17 @@ fn weather_in(text: Str) -> List<Text> {
   text.lines().filter(line => line.contains("day brings ")).map(line => "{line}")
 }
 
+// The lines that hold from the start of a season: h on Mondays, and Enter at every other prompt.
+fn holds(lines: Int) -> Text {
+  List.filled_by(lines, at => if at % 8 == 0 { "h\n" } else { "\n" }).join("")
+}
+
 const farewell = "You leave the season unfinished.\nTo play this weather again, use --seed 3.\n"
 
 test "each week ends with a map and scores, and the weather is the same however you play"
     with scenarios {
   on_machine(() => {
-    idle = transcript("\n".repeat(31))
+    idle = transcript(holds(31))
     eager = transcript("5\n3\n2\n\n".repeat(4))
     expect weather_in(idle).size == 28
     expect weather_in(eager) == weather_in(idle)
@@ -56,7 +61,7 @@ test "help and mistyped lines cost neither a turn nor a pod" with scenarios {
 
 test "Ctrl-L, which clears the screen in a shell, doesn't cost you Sunday's turn" with scenarios {
   on_machine(() => {
-    text = transcript("{"\n".repeat(6)}\u{c}\n5\n")
+    text = transcript("{holds(6)}\u{c}\n5\n")
     expect text.count("You hold.") == 6
     expect text.contains("You follow with a pod of 5.\nSunday brings")
   })
@@ -107,7 +112,7 @@ test "QUIT leaves at once, and so does the end of the input after a q" with scen
 test "between weeks, you aren't told that you lack a pod which the calendar has just listed"
     with scenarios {
   on_machine(() => {
-    text = transcript("{"\n".repeat(7)}5\n\n")
+    text = transcript("{holds(7)}5\n\n")
     expect text.contains("{week_prompt}{not_between_weeks}{week_prompt}\n======== Week 2 of 4")
     expect text.ends_with("\n\n{monday_prompt}{farewell}")
   })
@@ -133,7 +138,7 @@ test "each of your pods can be burst on any day, up to Sunday" with scenarios {
   on_machine(() => {
     day = each(0..7)
     size = each(2, 3, 5)
-    text = transcript("{"\n".repeat(day)}{size}\n")
+    text = transcript("{holds(day)}{size}\n")
     yours = text.lines().filter(line => line.starts_with("You ") and is_move(line))
     expect yours.size == day + 1 and yours[day].ends_with(" a pod of {size}.")
   })
@@ -160,8 +165,7 @@ test "a new game's seed can't be found by trying the first million" with scenari
 
 test "the seed is in no line but the last, whether you chose it or not" with scenarios {
   on_machine(() => {
-    text =
-      run_command(each("", "--seed 987654"), input: each("help\nquit\n", "\n".repeat(31))).stdout
+    text = run_command(each("", "--seed 987654"), input: each("help\nquit\n", holds(31))).stdout
     expect text.count("{seed_in(text)}") == 1
   })
 }
@@ -169,7 +173,7 @@ test "the seed is in no line but the last, whether you chose it or not" with sce
 test "you're told how the rivals read your move, on the day that you've seen and no other"
     with scenarios {
   on_machine(() => {
-    text = transcript("\n\n5\n\n3\n\n\n")
+    text = transcript("h\n\n5\n\n3\n\n\n")
     expect text.count("The rivals are watching.") == 1
     expect text.contains("""
       Friday: burst 2 or 3, or hold (h)?
@@ -325,7 +329,7 @@ test "a bluff is called even when you're doubted already" with scenarios {
 test "in a season with no bluff, the rivals move just as they did before there was doubt"
     with scenarios {
   on_machine(() => {
-    text = transcript("\n".repeat(31), seed: 2)
+    text = transcript(holds(31), seed: 2)
     expect not text.contains(" bluffing")
     weeks = text.split_text("======== End of week ").list()[1..].map(ending => {
       ending.lines()[4..7].map(row => row.words().list()[1..].join("")).join(" ")
@@ -510,7 +514,7 @@ test "a seed that isn't a number is refused" with scenarios {
 test "the usage fits in 80 columns, and so does a season in which Onyina holds five clearings"
     with scenarios {
   on_machine(() => {
-    text = run_command(each("--help", "--seed 9"), input: "\n".repeat(31)).stdout
+    text = run_command(each("--help", "--seed 9"), input: holds(31)).stdout
     expect text.contains("--seed")
     expect text.lines().filter(line => line.size > 80).is_empty()
   })
@@ -535,7 +539,7 @@ fn play_to_the_end(game: Game) -> u8 {
 }
 
 test "main, which holds the seed, adds nothing to a game but its last line" with scenarios {
-  input = "\n".repeat(31)
+  input = holds(31)
   var printed = ""
   on_machine(() => {
     result = run_command(each("", "--seed 3"), input: input)
@@ -573,7 +577,7 @@ test "a card changes nothing that's printed until it blows, but the moves of a r
     season[week] = Week { ..weather.deal(edit rng), seen_days: seen_days[week] }
   }
 
-  input = ["", "3", "", "", "5", "", "", ""].map(line => "f\n{line}\n").join("").repeat(4)
+  input = ["h", "3", "", "", "5", "", "", ""].map(line => "f\n{line}\n").join("").repeat(4)
   printed = lines_for(Game.new(season), input)
   for week in 0..4 {
     for day in 0..7 {
@@ -642,7 +646,7 @@ test "a referee agrees with every turn, map, chance, score and winner that's pri
 ) with scenarios {
   set_time_limit(120s)
   on_machine(() => {
-    input = "{typed.map(entry => "f\n{entry.line}\n").join("")}f\n\n".repeat(31)
+    input = "{typed.map(entry => "f\n{entry.line}\n").join("")}f\nh\n".repeat(31)
     result = run_command("--seed={seed}", input: input)
     expect result.exit_code == 0
     referee.check_season(result.stdout, hunches_behind(result.stdout, seed))
@@ -652,7 +656,7 @@ test "a referee agrees with every turn, map, chance, score and winner that's pri
 test "the referee agrees with a season in which the hunches add up to a chance of just 12.5%"
     with scenarios {
   on_machine(() => {
-    text = transcript("f\n\n".repeat(31), seed: 428)
+    text = transcript("f\nh\n".repeat(31), seed: 428)
     referee.check_season(text, hunches_behind(text, 428))
   })
 }
@@ -662,9 +666,10 @@ fn lines_to_play(weeks: [[Typed; 7]; 4]) -> List<Text> {
   var lines = List<Text>()
   for picks in weeks {
     var pods: List<Text> = ["2", "3", "5"]
-    for pick in picks {
+    for day, pick in picks {
       if pods.is_empty() { break }
-      lines.push(if pods.any(pod => pod == pick.line) { pick.line } else { "" })
+      hold = if day == 0 { "h" } else { "" }
+      lines.push(if pods.any(pod => pod == pick.line) { pick.line } else { hold })
       pods.retain(pod => pod != pick.line)
     }
 
@@ -758,7 +763,7 @@ test "at every prompt of a season, two forecasts are the same, and change nothin
 
 test "no pod can burst between weeks, whichever you have left" with scenarios {
   on_machine(() => {
-    week = "\n\n\n\n{each("", "2")}\n{each("", "3")}\n{each("", "5")}\n"
+    week = "{holds(4)}{each("", "2")}\n{each("", "3")}\n{each("", "5")}\n"
     refused = "{not_between_weeks}{week_prompt}".repeat(3)
     expect transcript("{week}2\n3\n5\n").ends_with("\n\n{week_prompt}{refused}{farewell}")
   })

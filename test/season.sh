@@ -15,7 +15,7 @@ for seed in 0 1 2 -7 9223372036854775807; do
 done
 
 # Every line fits in 80 columns. Lists of clearings are longest when you leave them to the rivals.
-yes '' | head -n 31 > holds
+yes h | head -n 31 > holds
 for seed in $(seq 300); do "$PROGRAM" --seed "$seed" < holds; done > out
 test "$(grep -c ' the season with ' out)" = 300
 awk 'length > 80 { print; bad = 1 } END { exit bad }' out
