@@ -78,3 +78,4 @@ test "any line at all means just what it spells" (line: List<u8>) {
 fn help_says(words: Str) -> Bool { help.replace("\n", " ").contains(words) }
 
 expect help_says(`a "Not counted yet" line`)
+expect help_says("Enter doesn't hold on Monday")

@@ -71,6 +71,7 @@ const not_a_move = "That isn't a move. Type help for the rules, or quit.\n"
 const no_such_pod = "You have no such pod to burst now.\n"
 const not_between_weeks = "No pod can burst between weeks.\n"
 const no_forecast = "There's no forecast between weeks.\n"
+const not_on_monday = "On Monday, type h to hold.\n"
 const monday_prompt = "Monday: burst 2, 3 or 5, or hold (h)?\n"
 const week_prompt = "Press Enter for the next week.\n"
 
@@ -131,6 +132,41 @@ test "on your turn, you're told that you no longer have a pod that has burst" wi
   on_machine(() => {
     prompt = "Tuesday: burst 2 or 3, or hold (h)?\n"
     expect transcript("5\n5\n").ends_with("\n\n{prompt}{no_such_pod}{prompt}{farewell}")
+  })
+}
+
+test "one Enter too many between weeks doesn't cost you Monday" with scenarios {
+  on_machine(() => {
+    text = transcript("5\n3\n2\n\n\n5\n", seed: 59)
+    expect text.contains("{week_prompt}\n======== Week 2 of 4")
+    monday = (text.cut_text("Week 2 of 4").1 else "").cut_text("\n-- Tuesday").0
+    expect monday.contains("{monday_prompt}{not_on_monday}{monday_prompt}You burst a pod of 5.\n")
+    expect monday.ends_with("\n  10 seeds fall in the Estuary (You 5, Randu 5).\n")
+  })
+}
+
+test "empty and blank lines are refused on the first Monday too, but Enter holds on Tuesday"
+    with scenarios {
+  on_machine(() => {
+    refused = "{not_on_monday}{monday_prompt}".repeat(2)
+    expect transcript("\n  \t\nh\n\n")
+      == transcript("h\nh\n").replace(monday_prompt, "{monday_prompt}{refused}")
+  })
+}
+
+test "Enter is refused on Monday however often it's typed" with scenarios {
+  on_machine(() => {
+    refused = "{not_on_monday}{monday_prompt}".repeat(31)
+    expect transcript(each("\n", "\r\n").repeat(31))
+      .ends_with("\n\n{monday_prompt}{refused}{farewell}")
+  })
+}
+
+test "Enter, blanks, h and hold all open the next week" with scenarios {
+  on_machine(() => {
+    text = transcript("5\n3\n2\n{each("", " \t", "h", "hold")}\n")
+    expect text.contains("{week_prompt}\n======== Week 2 of 4")
+    expect text.ends_with("\n\n{monday_prompt}{farewell}")
   })
 }
 
