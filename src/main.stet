@@ -80,6 +80,13 @@ fn your_turn(edit session: Session, edit input: io.Reader) {
     last ask returned typed and typed == move or playing.board().ripe_pods(:you).is_empty()
   }
 
+  // An Enter that's left over from the prompt before can't play your Monday.
+  claim before Session.play_yours(playing, _) {
+    if playing.board().day == 0 and not playing.board().ripe_pods(:you).is_empty() {
+      last io.Reader.read_line returned some(line) and line.any(byte => byte is not ' ' | '\t')
+    }
+  }
+
   // Your odds and forecast are drawn from your own view and the rivals' hunches, and nothing else.
   claim before screen.position(shown, hunches) {
     identical(shown, (old session).your_view()) and identical(hunches, (old session).hunches)

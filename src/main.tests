@@ -726,6 +726,10 @@ const mistakes: List<Text> = [
 fn refusals_at(prompt: Str) -> List<(Text, Text)> {
   var refusals = List<(Text, Text)>()
   for mistake in mistakes { refusals.push((mistake, not_a_move)) }
+  if prompt.starts_with("Monday") {
+    for blank in ["", "", " ", "\t", " \t "] { refusals.push((blank, not_on_monday)) }
+  }
+
   for size in [2, 3, 5] {
     if prompt.contains("{size}") { continue }
     reason = if prompt == week_prompt { not_between_weeks } else { no_such_pod }
