@@ -26,6 +26,7 @@
 14. The "Scores:" line fits in 80 columns, and so does the "Not counted yet" line.
 15. If my turn has no "Not counted yet" line, and no more pods burst, Sunday pays just what the
     brackets say.
+16. On a Monday, an empty line changes nothing: the game goes on as if I hadn't typed it.
 
 ## Other rules
 The game's help has the main rules. These are the rest.
@@ -62,8 +63,10 @@ The game's help has the main rules. These are the rest.
 - The seed is printed only when the game ends or you quit, since it gives away the weather. A new
   game's has up to 18 digits, so that it can't be found by trying seeds against the cards so far.
 - `hold`, `b 5`, `burst 5` and `?` work too, but `q` is a mistake. Capitals make no difference, and
-  nor do spaces and tabs around a word, so a line of only spaces holds. A line with any other
-  control key in it is a mistake, and so is a word with a space inside it, such as `fore cast`.
+  nor do spaces and tabs around a word, so a line of only those counts as Enter. A line with any
+  other control key in it is a mistake, and so is a word with a space inside, such as `fore cast`.
+- On every Monday, in week 1 too, Enter gets "On Monday, type h to hold." and the same prompt,
+  however often it's typed. Between weeks, Enter, `h` and `hold` all open the next week.
 - Between weeks, a burst of 2, 3 or 5 gets "No pod can burst between weeks.", whichever pods are
   left, and `forecast` gets "There's no forecast between weeks." The prompt then comes again.
 - A line has no limit on its length.

@@ -11,9 +11,10 @@ for a bluff, but a bluff is called, and nobody reads that tree's moves until it 
     tmp/main --seed 3    # the same weather each time
 
 Type `2`, `3` or `5` to burst the pod with that many seeds, `h` or just Enter to hold, `forecast`
-or `f` for the odds of each day that's left, `help` or `quit`. Your odds go by your own card and by
-the hunches that the rivals draw from this week's moves. The game prints its full rules as it
-starts. It lasts four weeks, and needs 80 columns.
+or `f` for the odds of each day that's left, `help` or `quit`. Enter doesn't hold on Monday, so
+that one too many can't cost you that turn. Your odds go by your own card and by the hunches that
+the rivals draw from this week's moves. The game prints its full rules as it starts. It lasts four
+weeks, and needs 80 columns.
 
 On each of your turns, the "Scores:" line gives each tree's points from the weeks that are over, and
 in brackets what Sunday night will pay it if no more pods burst. Seeds in the air count only if

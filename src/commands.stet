@@ -44,12 +44,15 @@ pub const help = """
   still reads the others. So a bluff may buy you a good day that nobody follows.
 
   Type 2, 3 or 5 to burst that pod, h or just Enter to hold, forecast (f) on your
-  turn, help, or quit.
+  turn, help, or quit. Enter doesn't hold on Monday, so type h then.
   """
 
 fn burst(word: Str) -> Command? {
   :play(:burst(try PodSize.all.first_where(size => word == "{size.seeds}")))
 }
+
+// Whether a line is empty, or has only spaces and tabs.
+pub fn is_blank(line: [u8]) -> Bool { line.all(byte => byte is ' ' | '\t') }
 
 // Returns none for a line that isn't a command.
 pub fn parse(line: [u8]) -> Command? {

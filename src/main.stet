@@ -30,22 +30,35 @@ type PlayerLeft {}
 
 // Prints the prompt until the player types a move that's allowed. Any other move gets the refusal.
 // It's given the forecast as text, and no session, so that asking for one can't change the game.
-fn ask(edit input: io.Reader, prompt: Str, allowed: [Move], refusal: Str, forecast: Str) -> Move {
+fn ask(
+  edit input: io.Reader,
+  prompt: Str,
+  allowed: [Move],
+  refusal: Str,
+  forecast: Str,
+  is_monday: Bool = false,
+) -> Move {
   claim if succeeds { allowed.has(result) }
 
   // The move is what the last line asked for, and no mistake ends the game.
   claim if succeeds {
-    last io.Reader.read_line returned some(line) and commands.parse(line) == :play(result)
+    last io.Reader.read_line returned some(line)
+      and commands.parse(line) == :play(result)
+      and not (is_monday and commands.is_blank(line))
   }
 
   claim if fails PlayerLeft(_) {
     last io.Reader.read_line returned none or last commands.parse returned some(:quit)
   }
 
-  // Once a line has asked for a move that's allowed, no other is read.
+  // Once a line has asked for a move that's allowed, no other is read. A blank line on
+  // Monday doesn't count.
   claim before io.Reader.read_line {
     every io.Reader.read_line returned typed {
-      not (typed is some(line) and commands.parse(line) is some(:play(move)) and allowed.has(move))
+      not (typed is some(line)
+        and commands.parse(line) is some(:play(move))
+        and allowed.has(move)
+        and not (is_monday and commands.is_blank(line)))
     }
   }
 
@@ -53,6 +66,7 @@ fn ask(edit input: io.Reader, prompt: Str, allowed: [Move], refusal: Str, foreca
     Console.print(prompt)
     line = input.read_line() else fail PlayerLeft {}
     match commands.parse(line) {
+      _ if is_monday and commands.is_blank(line) => Console.print("On Monday, type h to hold.")
       some(:play(move)) if allowed.has(move) => return move
       some(:play(_)) => Console.print(refusal)
       some(:forecast) => Console.print(forecast)
@@ -68,7 +82,7 @@ fn your_turn(edit session: Session, edit input: io.Reader) {
 
   // You're offered all the moves that the game accepts, and no others.
   claim never fails board.NoSuchPod(_)
-  claim before ask(_, _, allowed, _, _) {
+  claim before ask(_, _, allowed, _, _, _) {
     every move: Move {
       allowed.has(move) == (old session).board().allows(:you, move)
     }
@@ -86,6 +100,9 @@ fn your_turn(edit session: Session, edit input: io.Reader) {
       last io.Reader.read_line returned some(line) and line.any(byte => byte is not ' ' | '\t')
     }
   }
+
+  // On the other six days, a blank line is taken like any other.
+  claim before ask(_, _, _, _, _, is_monday) { is_monday == ((old session).board().day == 0) }
 
   // Your odds and forecast are drawn from your own view and the rivals' hunches, and nothing else.
   claim before screen.position(shown, hunches) {
@@ -109,7 +126,14 @@ fn your_turn(edit session: Session, edit input: io.Reader) {
   prompt = "{screen.day_name(today)}: burst {sizes}, or hold (h)?"
   moves = pods.map(size => Move.burst(size)) + [Move.hold]
   forecast = screen.forecast_table(view, session.hunches)
-  move = ask(edit input, prompt, moves, "You have no such pod to burst now.", forecast)
+  move = ask(
+    edit input,
+    prompt,
+    moves,
+    "You have no such pod to burst now.",
+    forecast,
+    is_monday: today == weather.monday,
+  )
 
   before = copy session.hunches
   Console.print(story.move_made(view.board, :you, move))

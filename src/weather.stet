@@ -7,6 +7,7 @@ pub const days_per_week = 7
 // A day of the week, where Monday is 0.
 pub type Day = Int where 0 <= it < days_per_week
 
+pub const monday: Day = 0
 pub const sunday: Day = 6
 
 // The way that a gust blows, as a step on the map, which has north at the top.
