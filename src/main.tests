@@ -353,6 +353,28 @@ test "your odds ignore a doubted rival's burst, and a dry day leaves it doubted"
   })
 }
 
+test "a doubted tree's seeds can change what a rival's move means, and the help says so"
+    with scenarios {
+  on_machine(() => {
+    var rival_moves = List<List<Text>>()
+    for (tuesday, ford) in [("h", "6%"), ("5", "24%")] {
+      text = transcript("2\n{tuesday}\nf\n", seed: 1957)
+      expect text.contains("{you_bluffed}\n-- Tuesday")
+      row = text.lines().first_where(line => line.starts_with("Wednesday  ")) else ""
+      expect row.words().get(6) == ford
+      moves = text.lines().filter(line => is_move(line) and not line.starts_with("You "))
+      rival_moves.push(moves.map(line => line.replace("follows with", "bursts")))
+    }
+
+    expect rival_moves[0] == rival_moves[1]
+  })
+
+  help = commands.help.replace("\n", " ")
+  expect not help.contains("nor your odds")
+  expect help.contains("Nobody reads a doubted tree's move itself")
+  expect help.contains("its seeds can change what a believed tree's move means, and so your odds")
+}
+
 test "a bluff is called even when you're doubted already" with scenarios {
   on_machine(() => {
     second_week = transcript("2\n3\n5\n\nh\n2\n", seed: 104).cut_text("Week 2 of 4").1 else ""
