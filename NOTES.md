@@ -56,8 +56,9 @@ The game's help has the main rules. These are the rest.
   dry day changes nothing, wherever the pod falls later, and nor does a burst that was no bluff
   because holding would have wasted a pod.
 - Every bluff is called, even a doubted tree's. The truth gets a line only if it ends a doubt.
-- A doubted tree's moves change no hunch on any day, and no rival waits for its clue. Its seeds
-  count as ever, and it still reads the others.
+- Nobody reads a doubted tree's move itself, on any day, and no rival waits for its clue. But its
+  seeds can change what a believed tree's move means, and so your odds. They count as ever, and it
+  still reads the others.
 - A rival may go on waiting for a clue from a believed tree that has no pods left.
 - When you move on your own day you're told how the rivals read it, or that they doubt you.
 - The seed is printed only when the game ends or you quit, since it gives away the weather. A new

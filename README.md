@@ -80,8 +80,9 @@ Ceiba follows with a pod of 5.
   are worth. The line fits in 80 columns, and showing it changes nothing in the game.
 - **Doubt.** Every tree starts believed. It's doubted, or believed again, only as a card is turned
   over, and just as the help says. It falls under doubt only on the day that it has seen, when that
-  day's rain drops new pods in the forest, and never on a Sunday. A doubted tree's move changes no
-  hunch. That no rival waits for its clue is only tested.
+  day's rain drops new pods in the forest, and never on a Sunday. A doubted tree's move itself changes
+  no hunch, though its seeds can change what a believed tree's move means. That no rival waits for
+  its clue is only tested.
 - **Rivals don't peek.** A rival's move depends only on its own card and on public play.
 - **Nor do you.** The map, odds, scores, forecast and calendar on your turn depend only on your own
   card and on public play. Unless you choose the seed, it's one of too many to try. That nothing

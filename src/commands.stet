@@ -39,9 +39,10 @@ pub const help = """
   bursts a pod on the day that it has seen, and that day's rain drops the pod in a
   clearing, whether or not it could have held.
 
-  Nobody reads anything into a doubted tree's moves. They change no hunch, nor
-  your odds, and no rival waits for its clue. Its seeds count as ever, and it
-  still reads the others. So a bluff may buy you a good day that nobody follows.
+  Nobody reads a doubted tree's move itself, and no rival waits for its clue. But
+  its seeds can change what a believed tree's move means, and so your odds. They
+  count as ever, and it still reads the others. So a bluff may buy you a good day
+  that nobody follows.
 
   Type 2, 3 or 5 to burst that pod, h or just Enter to hold, forecast (f) on your
   turn, help, or quit. Enter doesn't hold on Monday, so type h then.
