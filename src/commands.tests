@@ -79,3 +79,7 @@ fn help_says(words: Str) -> Bool { help.replace("\n", " ").contains(words) }
 
 expect help_says(`a "Not counted yet" line`)
 expect help_says("Enter doesn't hold on Monday")
+
+expect help_says(
+  "The hunches allow for whims, so a strong clue is usually surer than the odds show."
+)
