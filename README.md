@@ -13,8 +13,9 @@ for a bluff, but a bluff is called, and nobody reads that tree's moves until it 
 Type `2`, `3` or `5` to burst the pod with that many seeds, `h` or just Enter to hold, `forecast`
 or `f` for the odds of each day that's left, `help` or `quit`. Enter doesn't hold on Monday, so
 that one too many can't cost you that turn. Your odds go by your own card and by the hunches that
-the rivals draw from this week's moves. The game prints its full rules as it starts. It lasts four
-weeks, and needs 80 columns.
+the rivals draw from this week's moves. The hunches allow for whims, so a strong clue is usually
+surer than the odds show. The game prints its full rules as it starts. It lasts four weeks, and
+needs 80 columns.
 
 On each of your turns, the "Scores:" line gives each tree's points from the weeks that are over, and
 in brackets what Sunday night will pay it if no more pods burst. Seeds in the air count only if
@@ -122,6 +123,8 @@ Nothing is played out of its turn, and Sunday's card has rain. If not, the progr
 - **80 columns.** This is tested on the longest scores and sentences, and on hundreds of seasons.
 - **The deal.** Over 1,600 seasons, each day is drawn fairly, no two days match more or less than by
   chance, and no week comes twice. Odds with no hunches match what happens in 4,000 dealt weeks.
+- **That the odds are cautious.** On days that a believed rival has seen, in 300 first weeks, chances
+  of 80% or more come true more often than they say, and those under 10% less often.
 - **The rivals.** Examples show how they read and follow moves, and one season without a bluff has
   all their moves written out. Reading lands more seeds in clearings than not reading, over 300
   weeks. slow/reading_pays.stet, which is run by hand, shows that it wins more points too, over

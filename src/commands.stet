@@ -28,6 +28,8 @@ pub const help = """
   hunches that the rivals draw from this week's moves. For the day that you've
   seen, your card alone counts. The forecast gives each clearing's odds for a
   burst today and on each later day of the week. "Any" adds up the six.
+  The hunches allow for whims, so a strong clue is usually surer than the odds
+  show.
 
   A tree bluffs if it bursts a pod on the day that it has seen, and that day's
   rain drops the pod in the forest. It's no bluff if holding would have wasted a
