@@ -1,11 +1,7 @@
 # Notes
 
 ## Open questions about the spec
-- **Should the brackets on the "Scores:" line count seeds that are still in the air?** They were
-  asked to count every pod that has burst. But where airborne seeds fall depends on cards that I
-  haven't seen, so the true payment would give those away, against rule 6. Rule 6 is kept: such
-  seeds count only when my own card says where they fall. While any others are in the air, Sunday
-  can pay more or less than the brackets say, even if no more pods burst.
+None.
 
 ## Rules that must always hold
 1. Every seed is in a pod, in the air, on the ground or off the map, and the total never changes.
@@ -72,4 +68,4 @@ The game's help has the main rules. These are the rest.
   left, and `forecast` gets "There's no forecast between weeks." The prompt then comes again.
 - A line has no limit on its length.
 - `quit` and the end of the input leave at once, with no question asked. Both print the seed and
-  exit with 0. A game isn't saved.
+  exit with 0. Ctrl-C leaves at once too, but prints no seed. A game isn't saved.

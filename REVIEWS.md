@@ -74,3 +74,8 @@ None of these breaks a rule. What's typed is an item to a line.
 6. **Enter pressed twice between weeks costs you Monday,** since the second one holds. With
    `--seed 59`, type `5 3 2`, Enter, Enter. You hold on the day that you've seen, whose rain would
    have dropped your pod in the empty Estuary. Should holding need an `h`?
+
+## 2027-01-07, the owner's answers
+
+All six questions above are decided. For 1, a "Not counted yet" line now comes under the scores. 2
+and 3 stay as they are. The help now says 4 and 5. For 6, Enter no longer holds on Monday.
