@@ -78,6 +78,13 @@ pub fn View.points_due(self, tree: Tree) -> Int {
 // The seeds that the points due leave out: all that are in the air, unless a tree's own card has
 // rain today.
 pub fn View.uncounted_pods(self) -> List<seeds.Pod> {
+  claim result.sum(pod => pod.size.seeds)
+    == if @board.seen_days[Int(@tree)] == @board.day and @card.rains {
+      0
+    } else {
+      @board.crop.census().in_air
+    }
+
   if @board.day == @board.day_seen_by(@tree) and @card.rains { return [] }
   @board.crop.pods.filter(pod => pod.place is :in_air(_))
 }

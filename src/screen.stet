@@ -155,17 +155,43 @@ fn scores_line(view: View) -> Text {
   "Scores: {Tree.all.map(tree => score_entry(view, tree)).join(", ")}"
 }
 
+fn seeds_of(pods: [Pod], tree: Tree) -> Size {
+  pods.sum(pod => if pod.tree == tree { pod.size.seeds } else { 0 })
+}
+
+fn owner_entry(tree: Tree, count: Size) -> Text {
+  claim if count < 100 { result.size <= tree.title.size + " 10".size }
+  claim if count < 1000 { result.size <= tree.title.size + " 100".size }
+
+  "{tree.title} {count}"
+}
+
 // Whose seeds these are, such as "You 2, Randu 5".
 pub fn owners(pods: [Pod]) -> Text {
-  counts = Tree.all.filter_map(tree => {
-    count = pods.filter(pod => pod.tree == tree).sum(pod => pod.size.seeds)
-    if count > 0 { "{tree.title} {count}" } else { none }
-  })
+  claim if pods.sum(pod => pod.size.seeds) <= seeds.total_seeds {
+    result.size <= "You 100, Ceiba 10, Randu 10, Onyina 10".size
+  }
 
-  counts.join(", ")
+  prove seeds_of(pods, :you)
+      + seeds_of(pods, :ceiba)
+      + seeds_of(pods, :randu)
+      + seeds_of(pods, :onyina)
+    == pods.sum(pod => pod.size.seeds)
+  var entries = List<Text>()
+  for tree in Tree.all {
+    count = seeds_of(pods, tree)
+    if count > 0 { entries.push(owner_entry(tree, count)) }
+  }
+
+  entries.join(", ")
 }
 
 fn uncounted_line(view: View) -> Text? {
+  claim (result is none)
+    == ((view.board.seen_days[Int(view.tree)] == view.board.day and view.card.rains)
+      or every pod in view.board.crop.pods { pod.place is not :in_air(_) })
+  claim if result is some(line) { line.size <= 80 }
+
   pods = view.uncounted_pods()
   if pods.is_empty() { return none }
   "Not counted yet: {pods.sum(pod => pod.size.seeds)} seeds in the air ({owners(pods)})."
