@@ -35,6 +35,14 @@ test "$(for _ in 1 2 3; do "$PROGRAM" < /dev/null | tail -n 1; done | sort -u | 
 test "$(grep -c '^Burst on ' out)" -gt 20000
 tail -n 30 out | cmp - plain
 
+# Nor does a flood of Enters on Monday, or a huge line of blanks.
+"$PROGRAM" --seed 1 < moves | grep -v '^Monday: ' > plain
+{ yes '' | head -n 200000; head -c 20000000 /dev/zero | tr '\0' ' '; echo; cat moves; } |
+  "$PROGRAM" --seed 1 > out
+test "$(grep -c '^On Monday, type h' out)" -eq "$(($(grep -c '^On Monday, type h' plain) + 200001))"
+grep -v '^On Monday, type h' plain > expected
+grep -v -e '^Monday: ' -e '^On Monday, type h' out | cmp - expected
+
 # A huge line and bytes that aren't text are just mistakes.
 { head -c 20000000 /dev/zero | tr '\0' 5; printf '\n\377\376\n'; cat moves; } | "$PROGRAM" --seed 1 > out
 test "$(grep -c "^That isn't a move" out)" = 2
