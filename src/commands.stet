@@ -27,9 +27,8 @@ pub const help = """
   "Odds" is where a pod would land if it burst now, going by your card and by the
   hunches that the rivals draw from this week's moves. For the day that you've
   seen, your card alone counts. The forecast gives each clearing's odds for a
-  burst today and on each later day of the week. "Any" adds up the six.
-  The hunches allow for whims, so a strong clue is usually surer than the odds
-  show.
+  burst today and on each later day of the week. "Any" adds up the six. The
+  hunches allow for whims, so a strong clue is usually surer than the odds show.
 
   A tree bluffs if it bursts a pod on the day that it has seen, and that day's
   rain drops the pod in the forest. It's no bluff if holding would have wasted a
