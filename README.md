@@ -79,19 +79,23 @@ Ceiba follows with a pod of 5.
   drops today. If no seed is in the air, or you've seen today's card and it has rain, they're just
   what Sunday pays if no more pods burst. They never add up to more than the 46 that the clearings
   are worth. The line fits in 80 columns, and showing it changes nothing in the game.
+- **The "Not counted yet" line.** There's none in just those two cases, so a turn without one has
+  brackets that come true if no more pods burst. Otherwise its total is all the seeds in the air,
+  and it fits in 80 columns. Whose seeds it says they are is only tested.
 - **Doubt.** Every tree starts believed. It's doubted, or believed again, only as a card is turned
   over, and just as the help says. It falls under doubt only on the day that it has seen, when that
-  day's rain drops new pods in the forest, and never on a Sunday. A doubted tree's move itself changes
-  no hunch, though its seeds can change what a believed tree's move means. That no rival waits for
-  its clue is only tested.
+  day's rain drops new pods in the forest, and never on a Sunday. A doubted tree's move itself
+  changes no hunch. That its seeds can change what a believed tree's move means is only tested, and
+  so is that no rival waits for its clue.
 - **Rivals don't peek.** A rival's move depends only on its own card and on public play.
-- **Nor do you.** The map, odds, scores, forecast and calendar on your turn depend only on your own
-  card and on public play. Unless you choose the seed, it's one of too many to try. That nothing
-  else that's printed gives away a card or the seed is only tested.
+- **Nor do you.** The map, odds, scores, "Not counted yet" line, forecast and calendar on your turn
+  depend only on your own card and on public play. Unless you choose the seed, it's one of too many
+  to try. That nothing else that's printed gives away a card or the seed is only tested.
 - **Moves.** While you have a pod, the only move that's played for you is the one that your last
   line asked for. On your turn you may make any move that the rules allow, and a refused line, help
   or a forecast changes nothing in the game. A move is refused only if the tree has no such pod
-  left, and no rival's ever is. Which move a line asks for is only tested.
+  left, and no rival's ever is. On a Monday, no empty or blank line plays your move. Which move a
+  line asks for is only tested.
 - **Leaving.** The only command that leaves a season is `quit`. Short of that, a season stops early
   only if the input ends or can't be read. That `quit` leaves at once is only tested, and so is that
   a very long line doesn't end the season.
@@ -111,11 +115,14 @@ Nothing is played out of its turn, and Sunday's card has rain. If not, the progr
   doesn't check how strong those are. The other wording is tested by examples.
 - **The "Scores:" line.** The referee checks each one, and that it comes under the map on your turn
   and nowhere else. Weeks are also played out from each of your turns with no more bursts, and have
-  to pay what the brackets said, unless seeds were in the air whose fall you couldn't know.
+  to pay what the brackets said, unless seeds were in the air whose fall you couldn't know. The
+  referee also checks each "Not counted yet" line, and holds Sunday's pay to any brackets that were
+  printed without one, if no more pods burst.
 - **What's typed.** Every line that's one key away from a command is refused, unless it spells one.
-  Wrong lines are typed at every prompt of whole seasons, between weeks too. Each has to get the
-  right reason and the same prompt, and leave the rest of the output as it was. A forecast is asked
-  for at every prompt too, and has to leave the rest as it was.
+  Wrong lines are typed at every prompt of whole seasons, between weeks too, and blank lines on
+  every Monday. Each has to get the right reason and the same prompt, and leave the rest of the
+  output as it was. A forecast is asked for at every prompt too, and has to leave the rest as it
+  was.
 - **That nothing printed gives a card away.** Each of a season's 28 cards is changed in turn. The
   first line to differ has to be its gust, or a move by the rival who saw it. For your own cards,
   only moves and gusts are compared. The seed is in no line but the last, which is all that `main`
@@ -123,8 +130,8 @@ Nothing is played out of its turn, and Sunday's card has rain. If not, the progr
 - **80 columns.** This is tested on the longest scores and sentences, and on hundreds of seasons.
 - **The deal.** Over 1,600 seasons, each day is drawn fairly, no two days match more or less than by
   chance, and no week comes twice. Odds with no hunches match what happens in 4,000 dealt weeks.
-- **That the odds are cautious.** On days that a believed rival has seen, in 300 first weeks, chances
-  of 80% or more come true more often than they say, and those under 10% less often.
+- **That the odds are cautious.** On days that a believed rival has seen, in 300 first weeks,
+  chances of 80% or more come true more often than they say, and those under 10% less often.
 - **The rivals.** Examples show how they read and follow moves, and one season without a bluff has
   all their moves written out. Reading lands more seeds in clearings than not reading, over 300
   weeks. slow/reading_pays.stet, which is run by hand, shows that it wins more points too, over
