@@ -11,8 +11,9 @@ for a bluff, but a bluff is called, and nobody reads that tree's moves until it 
     tmp/main --seed 3    # the same weather each time
 
 Type `2`, `3` or `5` to burst the pod with that many seeds, `h` or just Enter to hold, `forecast`
-or `f` for the odds of each day that's left, `help` or `quit`. Enter doesn't hold on Monday, so
-that one too many can't cost you that turn. Your odds go by your own card and by the hunches that
+or `f` for the odds of each day that's left, `help` or `quit`. On every Monday, Enter only gets "On
+Monday, type h to hold." and the prompt again, so that one too many can't cost you that turn.
+Your odds go by your own card and by the hunches that
 the rivals draw from this week's moves. The hunches allow for whims, so a strong clue is usually
 surer than the odds show. The game prints its full rules as it starts. It lasts four weeks, and
 needs 80 columns.
@@ -25,8 +26,8 @@ under them tells you so:
 
     Not counted yet: 5 seeds in the air (Ceiba 3, Randu 2).
 
-To leave early with the seed, so that you can play the same weather again, type `quit`. Ctrl-C
-prints no seed.
+To leave at once, type `quit`. A game isn't saved, but its last line gives the seed, so that you can
+play the same weather again. Ctrl-C leaves too, but prints no seed.
 
 ```
 +------------- N -------------+  Clearing  Worth You Ceiba Randu Onyina  Odds
