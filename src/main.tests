@@ -1,29 +1,18 @@
 // These run the real main on a simulated machine.
 import random
 import server/scenarios { becomes_true, run_command, start_command }
+import ./play/transcripts {
+  Typed, farewell, holds, is_move, monday_prompt, transcript, week_prompt, your_moves,
+}
 import ./referee
 import ./weather { Card, Day, Week }
 import ./forecast { Forecast }
 
-fn on_machine(scene: fn()) { scenarios.run(main, autostart: false, scene) }
-
-// What a game prints. In its first week, your first turn is on Monday.
-fn transcript(input: Str, seed: Int = 3) -> Text {
-  result = run_command("--seed {seed}", input: input)
-  expect result.exit_code == 0 and result.stderr == ""
-  result.stdout
-}
+pub fn on_machine(scene: fn()) { scenarios.run(main, autostart: false, scene) }
 
 fn weather_in(text: Str) -> List<Text> {
   text.lines().filter(line => line.contains("day brings ")).map(line => "{line}")
 }
-
-// The lines that hold from the start of a season: h on Mondays, and Enter at every other prompt.
-fn holds(lines: Int) -> Text {
-  List.filled_by(lines, at => if at % 8 == 0 { "h\n" } else { "\n" }).join("")
-}
-
-const farewell = "You leave the season unfinished.\nTo play this weather again, use --seed 3.\n"
 
 test "each week ends with a map and scores, and the weather is the same however you play"
     with scenarios {
@@ -72,8 +61,6 @@ const no_such_pod = "You have no such pod to burst now.\n"
 const not_between_weeks = "No pod can burst between weeks.\n"
 const no_forecast = "There's no forecast between weeks.\n"
 const not_on_monday = "On Monday, type h to hold.\n"
-const monday_prompt = "Monday: burst 2, 3 or 5, or hold (h)?\n"
-const week_prompt = "Press Enter for the next week.\n"
 
 test "q, the key below 2, is refused, and the game goes on as if you hadn't typed it"
     with scenarios {
@@ -175,7 +162,7 @@ test "each of your pods can be burst on any day, up to Sunday" with scenarios {
     day = each(0..7)
     size = each(2, 3, 5)
     text = transcript("{holds(day)}{size}\n")
-    yours = text.lines().filter(line => line.starts_with("You ") and is_move(line))
+    yours = your_moves(text)
     expect yours.size == day + 1 and yours[day].ends_with(" a pod of {size}.")
   })
 }
@@ -184,7 +171,7 @@ test "quitting or ending the input leaves the game, and only then is the seed sh
     with scenarios {
   on_machine(() => {
     text = transcript(each("", "quit\n5\n"))
-    expect text.ends_with("Monday: burst 2, 3 or 5, or hold (h)?\n{farewell}")
+    expect text.ends_with("{monday_prompt}{farewell}")
     expect text.count("--seed") == 1
   })
 }
@@ -551,10 +538,7 @@ test "nothing is said to be left out when no seed is in the air" with scenarios 
 test "a prompt is shown before its answer is read" with scenarios {
   on_machine(() => {
     process = start_command("--seed 3")
-    expect becomes_true(
-      1s,
-      () => process.stdout().ends_with("Monday: burst 2, 3 or 5, or hold (h)?\n"),
-    )
+    expect becomes_true(1s, () => process.stdout().ends_with(monday_prompt))
     process.type_text("2\n")
     expect becomes_true(
       1s,
@@ -619,10 +603,6 @@ fn unlike(card: Card, day: Day) -> Card {
   }
 }
 
-fn is_move(line: Str) -> Bool {
-  line.ends_with(" hold.") or line.ends_with(" holds.") or line.contains(" a pod of ")
-}
-
 // By week, the days that You, Ceiba, Randu and Onyina see.
 const seen_days: [weather.SeenDays; 4] = [[0, 2, 4, 6], [5, 0, 1, 3], [3, 6, 5, 1], [6, 4, 2, 0]]
 
@@ -662,14 +642,6 @@ test "a card changes nothing that's printed until it blows, but the moves of a r
   }
 }
 
-table Typed | line: Str {
-  enter     | ""
-  two       | "2"
-  three     | "3"
-  five      | "5"
-  mistake   | "4"
-}
-
 fn for_referee(hunches: Forecast) -> referee.Hunches {
   hunches.days.map(chances => List.filled_by(weather.deck.size, at => {
     Card { toward, strength, rains } = weather.deck[at]
@@ -679,7 +651,7 @@ fn for_referee(hunches: Forecast) -> referee.Hunches {
 
 // Plays your printed moves again, to find what the rivals' hunches were at each of your turns.
 fn hunches_behind(printed: Str, seed: Int) -> List<referee.Hunches> {
-  yours = printed.lines().filter(line => line.starts_with("You ") and is_move(line))
+  yours = your_moves(printed)
   var session = Session.new(Game.deal(seed)), found = List<referee.Hunches>(), played = 0
   loop {
     match session.board().stage() {
