@@ -83,3 +83,9 @@ expect help_says("Enter doesn't hold on Monday")
 expect help_says(
   "The hunches allow for whims, so a strong clue is usually surer than the odds show."
 )
+
+test "the help promises no more about a doubted tree than is so" {
+  expect help_says("Nobody reads a doubted tree's move itself")
+  expect help_says("its seeds can change what a believed tree's move means, and so your odds")
+  expect not help_says("nor your odds")
+}

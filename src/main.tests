@@ -2,7 +2,7 @@
 import random
 import server/scenarios { run_command }
 import ./play/transcripts {
-  Typed, farewell, holds, is_move, monday_prompt, transcript, week_prompt, your_moves,
+  Typed, farewell, holds, is_move, last_names, transcript, week_prompt, your_moves,
 }
 import ./referee
 import ./weather { Card, Day, Week }
@@ -50,195 +50,6 @@ test "the seed is in no line but the last, whether you chose it or not" with sce
   on_machine(() => {
     text = run_command(each("", "--seed 987654"), input: each("help\nquit\n", holds(31))).stdout
     expect text.count("{seed_in(text)}") == 1
-  })
-}
-
-test "you're told how the rivals read your move, on the day that you've seen and no other"
-    with scenarios {
-  on_machine(() => {
-    text = transcript("h\n\n5\n\n3\n\n\n")
-    expect text.count("The rivals are watching.") == 1
-    expect text.contains("""
-      Friday: burst 2 or 3, or hold (h)?
-      You burst a pod of 3.
-      The rivals are watching. Their odds that today reaches a clearing: 39% -> 60%.
-      Ceiba follows with a pod of 5.
-      """)
-  })
-}
-
-// The Odds column of the last map, from the top.
-fn last_odds(text: Str) -> Text {
-  lines = text.lines()
-  top = lines.find_last_where(line => line.ends_with(" Odds")) else panic("there's been a turn")
-  lines[top + 1..top + 9].map(line => line.cut_last(' ').1 else "").join(" ")
-}
-
-test "your odds fall when a rival holds on its own day, and rise when one bursts" with scenarios {
-  on_machine(() => {
-    tuesday = transcript("h\n")
-    expect tuesday.contains("Ceiba, who has seen today's card, holds.")
-    expect last_odds(tuesday) == "1% 2% 3% 4% 4% 6% 65% 13%"
-
-    wednesday = transcript("h\nh\n")
-    expect wednesday.contains("Randu, who has seen today's card, bursts a pod of 5.")
-    expect last_odds(wednesday) == "3% 4% 7% 23% 8% 25% 23% 8%"
-  })
-}
-
-test "f prints a forecast and the same prompt, and nothing else changes" with scenarios {
-  on_machine(() => {
-    prompt = "Wednesday: burst 2, 3 or 5, or hold (h)?\n"
-    rows = """
-      Burst on   Anthill  Burn  Camp  Delta  Estuary  Ford   Any
-      Wednesday       3%    4%    7%    23%       8%   25%   70%
-      Thursday        5%    2%    8%    12%      11%   12%   49%
-      Friday         10%    2%    2%    16%       2%   10%   42%
-      Saturday        5%    5%    8%     9%      10%    9%   45%
-      Sunday           -     -   13%    13%      13%   13%   50%
-      """
-    clean = transcript("h\nh\n5\n")
-    expect clean.count(prompt) == 1
-    expect transcript("h\nh\nf\n5\n") == clean.replace(prompt, "{prompt}{rows}\n{prompt}")
-  })
-}
-
-// The names in the last calendar.
-fn last_names(text: Str) -> Text {
-  lines = text.lines()
-  top = lines.find_last_where(line => line.starts_with("Weather "))
-    else panic("there's been a turn")
-  lines[top + 1..top + 5].map(line => line.cut(' ').0).join(" ")
-}
-
-const you_bluffed = "  You were bluffing, and are doubted.\n"
-const rivals_doubt = "The rivals doubt you, and read nothing into it.\n"
-const onyina_bluffed = "  Onyina was bluffing, and is doubted.\n"
-
-test "your bluff is called after the gust, though a rival has fallen for it" with scenarios {
-  on_machine(() => {
-    text = transcript("2\n", seed: 290)
-    expect text.contains("Their odds that today reaches a clearing: 43% -> 56%.\n")
-    expect text.contains("Randu follows with a pod of 5.\n")
-    expect text.contains(
-      "  7 seeds fall in the forest (You 2, Randu 5).\n{you_bluffed}\n-- Tuesday"
-    )
-    expect text.contains("\nYou?     [2]")
-  })
-}
-
-test "a rival's bluff doesn't show until the card is turned over" with scenarios {
-  on_machine(() => {
-    monday = transcript("", seed: 71)
-    expect monday.contains("Onyina, who has seen today's card, bursts a pod of 2.")
-    expect last_names(monday) == "You Ceiba Randu Onyina"
-
-    tuesday = transcript("h\n", seed: 71)
-    expect tuesday.contains("{onyina_bluffed}\n-- Tuesday")
-    expect last_names(tuesday) == "You Ceiba Randu Onyina?"
-  })
-}
-
-test "a burst into the forest is a bluff only if holding would have wasted no pod" with scenarios {
-  on_machine(() => {
-    forced = transcript("{"h\n".repeat(5)}2\n", seed: 25)
-    expect forced.contains("\nSunday: burst 3 or 5") and not forced.contains(you_bluffed)
-    expect last_names(forced).starts_with("You ")
-    expect transcript("2\n3\nh\nh\nh\n5\n", seed: 25).contains("{you_bluffed}\n-- Sunday")
-  })
-}
-
-test "the closing calendar marks each tree that's doubted" with scenarios {
-  on_machine(() => {
-    text = transcript("2\n3\n5\n", seed: 104)
-    expect text.contains("{you_bluffed}\n-- Tuesday")
-      and text.contains("{onyina_bluffed}\n-- Thursday")
-    expect text.contains(week_prompt) and last_names(text) == "You? Ceiba Randu Onyina?"
-  })
-}
-
-test "nobody follows you while you're doubted, and the truth gets you believed again"
-    with scenarios {
-  on_machine(() => {
-    text = transcript("2\n3\n5\n\n5\n", seed: 290)
-    second_week = text.cut_text("Week 2 of 4").1 else ""
-    expect second_week.contains("""
-      {monday_prompt}You burst a pod of 5.
-      {rivals_doubt}Ceiba holds.
-      Randu holds.
-      Onyina holds.
-      Monday brings
-      """)
-    expect second_week.contains("""
-        5 seeds fall in the Ford (You 5).
-        You told the truth, and are believed again.
-
-      -- Tuesday
-      """)
-    expect last_names(second_week).starts_with("You ")
-  })
-}
-
-test "your odds ignore a doubted rival's burst, and a dry day leaves it doubted" with scenarios {
-  on_machine(() => {
-    first_week = "{"h\n".repeat(7)}\n"
-    monday = transcript(first_week, seed: 71).cut_text("Week 2 of 4").1 else ""
-    expect monday.contains("Onyina, who has seen today's card, bursts a pod of 2.")
-    expect last_odds(monday) == "5% 6% 8% 8% 8% 7% 42% 17%"
-
-    tuesday = transcript("{first_week}h\n", seed: 71).cut_text("Week 2 of 4").1 else ""
-    expect tuesday.contains("and no rain.\n") and tuesday.contains("-- Tuesday")
-    expect not tuesday.contains("doubted") and not tuesday.contains("believed")
-    expect last_names(tuesday).ends_with(" Onyina?")
-  })
-}
-
-test "a doubted tree's seeds can change what a rival's move means, and the help says so"
-    with scenarios {
-  on_machine(() => {
-    var rival_moves = List<List<Text>>()
-    for (tuesday, ford) in [("h", "6%"), ("5", "24%")] {
-      text = transcript("2\n{tuesday}\nf\n", seed: 1957)
-      expect text.contains("{you_bluffed}\n-- Tuesday")
-      row = text.lines().first_where(line => line.starts_with("Wednesday  ")) else ""
-      expect row.words().get(6) == ford
-      moves = text.lines().filter(line => is_move(line) and not line.starts_with("You "))
-      rival_moves.push(moves.map(line => line.replace("follows with", "bursts")))
-    }
-
-    expect rival_moves[0] == rival_moves[1]
-  })
-
-  help = commands.help.replace("\n", " ")
-  expect not help.contains("nor your odds")
-  expect help.contains("Nobody reads a doubted tree's move itself")
-  expect help.contains("its seeds can change what a believed tree's move means, and so your odds")
-}
-
-test "a bluff is called even when you're doubted already" with scenarios {
-  on_machine(() => {
-    second_week = transcript("2\n3\n5\n\nh\n2\n", seed: 104).cut_text("Week 2 of 4").1 else ""
-    tuesday = second_week.cut_text("-- Tuesday").1 else ""
-    expect tuesday.contains(" a pod of 2.\n{rivals_doubt}")
-    expect tuesday.contains("{you_bluffed}\n-- Wednesday")
-  })
-}
-
-test "in a season with no bluff, the rivals move just as they did before there was doubt"
-    with scenarios {
-  on_machine(() => {
-    text = transcript(holds(31), seed: 2)
-    expect not text.contains(" bluffing")
-    weeks = text.split_text("======== End of week ").list()[1..].map(ending => {
-      ending.lines()[4..7].map(row => row.words().list()[1..].join("")).join(" ")
-    })
-
-    expect weeks == [
-      "---5[-]23 -5---2[3] -2[5]---3",
-      "--2[-]-53 -[3]5---2 -5--2[3]-",
-      "--3[5]--2 32--[-]-5 5---2[-]3",
-      "-5--32[-] [-]---352 -2-[-]-53",
-    ]
   })
 }
 

@@ -34,3 +34,18 @@ pub table Typed | line: Str {
   five          | "5"
   mistake       | "4"
 }
+
+// The Odds column of the last map, from the top.
+pub fn last_odds(text: Str) -> Text {
+  lines = text.lines()
+  top = lines.find_last_where(line => line.ends_with(" Odds")) else panic("there's been a turn")
+  lines[top + 1..top + 9].map(line => line.cut_last(' ').1 else "").join(" ")
+}
+
+// The names in the last calendar.
+pub fn last_names(text: Str) -> Text {
+  lines = text.lines()
+  top = lines.find_last_where(line => line.starts_with("Weather "))
+    else panic("there's been a turn")
+  lines[top + 1..top + 5].map(line => line.cut(' ').0).join(" ")
+}
