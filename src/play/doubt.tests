@@ -60,6 +60,17 @@ test "the closing calendar marks each tree that's doubted" with scenarios {
   })
 }
 
+test "a doubted tree has a ? in the calendar, but not in the two lines above it" with scenarios {
+  on_machine(() => {
+    saturday = transcript("h\n".repeat(5), seed: 0).cut_text("-- Saturday --").1 else ""
+    expect last_names(saturday) == "You Ceiba Randu Onyina?"
+    expect saturday.contains("""
+      Scores: You 0 (+0), Ceiba 0 (+12), Randu 0 (+8), Onyina 0 (+0)
+      Not counted yet: 10 seeds in the air (Randu 5, Onyina 5).
+      """)
+  })
+}
+
 // ---- While a tree is doubted ----
 
 test "nobody follows you while you're doubted, and the truth gets you believed again"

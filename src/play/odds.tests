@@ -46,6 +46,19 @@ test "f prints a forecast and the same prompt, and nothing else changes" with sc
   })
 }
 
+test "odds that are nearly sure aren't shown as sure, and Sunday's forecast has one row"
+    with scenarios {
+  on_machine(() => {
+    text = transcript("{"h\n".repeat(6)}f\n", seed: 59)
+    expect last_odds(text) == "- - <1% <1% <1% <1% >99% -"
+    expect text.contains("""
+      Burst on   Anthill  Burn  Camp  Delta  Estuary  Ford   Any
+      Sunday           -     -   <1%    <1%      <1%   <1%   <1%
+      Sunday: burst
+      """)
+  })
+}
+
 // Each week has Ceiba's, Randu's and Onyina's rows of its closing calendar, without their spaces.
 test "in a season with no bluff, the rivals make just these moves" with scenarios {
   on_machine(() => {

@@ -135,6 +135,18 @@ test "a dry card of your own leaves seeds uncounted, which is said once a turn" 
   })
 }
 
+test "seeds that your own dry card will blow off the map aren't counted yet either" with scenarios {
+  on_machine(() => {
+    text = transcript("h\n".repeat(6), seed: 97)
+    expect text.contains("You see Saturday's card: a gust 2 squares east, and no rain.")
+    expect lines_under_scores(text)[5] == "Not counted yet: 3 seeds in the air (Ceiba 3)."
+    expect text.contains("""
+      Saturday brings a gust 2 squares east, and no rain.
+        3 seeds blow off the map (Ceiba 3).
+      """)
+  })
+}
+
 test "brackets that show you winning a season that you then lose say what they leave out"
     with scenarios {
   on_machine(() => {

@@ -36,6 +36,10 @@ test "each of your pods can be burst on any day, up to Sunday" with scenarios {
   })
 }
 
+test "a line may end in CR LF, and the last needs no end" with scenarios {
+  on_machine(() => { expect transcript("h\r\nh\r\n5") == transcript("h\nh\n5\n") })
+}
+
 test "on your turn, you're told that you no longer have a pod that has burst" with scenarios {
   on_machine(() => {
     prompt = "Tuesday: burst 2 or 3, or hold (h)?\n"
@@ -178,6 +182,14 @@ test "QUIT leaves at once, and so does the end of the input after a q" with scen
     expect transcript("QUIT\n5\n").ends_with("\n\n{monday_prompt}{farewell}")
     expect transcript(each("q", "q\n"))
       .ends_with("\n\n{monday_prompt}{not_a_move}{monday_prompt}{farewell}")
+  })
+}
+
+test "between weeks, ? gets the help and quit leaves before the next week opens" with scenarios {
+  on_machine(() => {
+    text = transcript("5\n3\n2\n?\nquit\n\n")
+    expect text.ends_with("\n\n{week_prompt}\n{commands.help}\n\n{week_prompt}{farewell}")
+    expect not text.contains("Week 2 of 4")
   })
 }
 
