@@ -1,10 +1,9 @@
+import ./cards { to_estuary, to_forest }
 import ./seeds { Census, PodSize }
-
-const wet_east = Card { toward: :east, strength: 2, rains: true }
 
 // It rains on the Estuary every day. You see Monday, and the rivals Wednesday, Thursday and Friday.
 fn wet_game() -> Game {
-  Game.new([Week { cards: [wet_east; 7], seen_days: [0, 2, 3, 4] }; 4])
+  Game.new([Week { cards: [to_estuary; 7], seen_days: [0, 2, 3, 4] }; 4])
 }
 
 // Everyone holds until the week is scored.
@@ -153,7 +152,7 @@ fn burst_on(edit game: Game, burster: Tree, days: [Int]) {
 
 // A week in which the tree sees this card on this day. All other rain falls on the forest.
 fn week_showing(tree: Tree, day: weather.Day, card: Card) -> Week {
-  var cards = [Card { toward: :east, strength: 1, rains: true }; 7]
+  var cards = [to_forest; 7]
   var seen_days: weather.SeenDays = [0; 4]
   cards[day] = card
   for other in 0..4 { seen_days[other] = (day + other - Int(tree)).floor_mod(7) }

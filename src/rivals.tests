@@ -1,8 +1,6 @@
+import ./cards { to_estuary, to_forest }
 import ./game { Game }
 import ./weather { Card, Day, Week }
-
-const to_estuary = Card { toward: :east, strength: 2, rains: true }
-const to_forest = Card { toward: :east, strength: 1, rains: true }
 
 // A game with this card every day, in which everyone holds until it's the tree's turn on `day`.
 // You see Monday, Ceiba Tuesday, Randu Wednesday and Onyina Thursday.

@@ -1,3 +1,4 @@
+import ./cards { to_estuary }
 import ./weather { Card }
 
 fn payouts(counts: [Size; 4], worth: Size) -> List<Size> {
@@ -12,7 +13,7 @@ expect payouts([2, 0, 2, 2], 10) == [3, 0, 3, 3]
 test "only seeds on the ground score, and a clearing's squares count together" {
   var crop = Crop.new()
   expect crop.burst(:you, 0, :medium) and crop.burst(:ceiba, 0, :large)
-  crop.blow(Card { toward: :east, strength: 2, rains: true })
+  crop.blow(to_estuary)
   expect points(crop, :you) == 0 and points(crop, :ceiba) == 8
 
   expect crop.burst(:you, 0, :large)

@@ -1,3 +1,4 @@
+import ./cards { dry_north, to_estuary, to_forest }
 import ./game { Game }
 import ./weather { Week }
 
@@ -7,9 +8,8 @@ expect [0.0, 0.004, 0.125, 0.996, 1.0].map(chance => percent(chance))
 // It's your turn on Wednesday. You and Ceiba tied on Monday, and Randu's seeds are in the air.
 // Your card will drop them in the Burn.
 fn midweek() -> Game {
-  to_estuary = Card { toward: :east, strength: 2, rains: true }
   var cards = [to_estuary; 7]
-  cards[1] = Card { toward: :north, strength: 2, rains: false }
+  cards[1] = dry_north
   var game = Game.new([Week { cards, seen_days: [2, 0, 1, 5] }; 4])
   monday: [board.Move] = [:burst(:large), :hold, :hold, :burst(:large)]
   tuesday: [board.Move] = [:burst(:medium), :hold, :hold, :hold]
@@ -45,7 +45,7 @@ test "the position shows the map, the odds, the scores and the week so far" {
 }
 
 test "the line of seeds that aren't counted fits in 80 columns with all of a week's in the air" {
-  var cards = [Card { toward: :east, strength: 1, rains: true }; 7]
+  var cards = [to_forest; 7]
   for day, toward in [weather.Direction.north, :south, :north] {
     cards[day] = Card { toward, strength: 1, rains: false }
   }

@@ -1,5 +1,4 @@
-const dry_north = Card { toward: :north, strength: 2, rains: false }
-const wet_east = Card { toward: :east, strength: 2, rains: true }
+import ./cards { dry_north, to_estuary }
 
 test "seeds drift until it rains, and then stay down" {
   var crop = Crop.new()
@@ -9,7 +8,7 @@ test "seeds drift until it rains, and then stay down" {
   expect crop.seeds_in(:burn, :you) == 0
 
   expect crop.burst(:randu, 0, :small)
-  for card in [wet_east, dry_north, wet_east] {
+  for card in [to_estuary, dry_north, to_estuary] {
     crop.blow(card)
     expect crop.census() == Census { in_pods: 153, in_air: 0, on_ground: 7, off_map: 0 }
     expect crop.seeds_in(:burn, :you) == 5 and crop.seeds_in(:estuary, :randu) == 2

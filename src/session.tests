@@ -1,10 +1,8 @@
 import random
+import ./cards { to_estuary, to_forest }
 import ./land { Clearing }
 import ./seeds
 import ./weather { Week }
-
-const to_estuary = Card { toward: :east, strength: 2, rains: true }
-const to_forest = Card { toward: :east, strength: 1, rains: true }
 
 // You see Monday, and the rivals see the last three days, whose rain falls on the forest.
 fn with_monday(card: Card) -> Session {

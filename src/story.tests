@@ -1,12 +1,10 @@
+import ./cards { dry_north, to_estuary, to_forest }
 import ./game { Game }
 import ./weather { Direction, Strength, Week }
 
-const dry_north = Card { toward: :north, strength: 2, rains: false }
-const wet_east = Card { toward: :east, strength: 2, rains: true }
-
 // Ceiba sees Monday, and so goes first. Monday and Tuesday are dry.
 fn new_game() -> Game {
-  cards = [dry_north, dry_north, wet_east, wet_east, wet_east, wet_east, wet_east]
+  cards = [dry_north, dry_north, to_estuary, to_estuary, to_estuary, to_estuary, to_estuary]
   Game.new([Week { cards, seen_days: [2, 0, 1, 5] }; 4])
 }
 
@@ -81,7 +79,7 @@ fn tied_everywhere() -> Game {
     [(south, 2)],
   ]
 
-  var season = [Week { cards: [wet_east; 7], seen_days: [0, 1, 2, 3] }; 4]
+  var season = [Week { cards: [to_estuary; 7], seen_days: [0, 1, 2, 3] }; 4]
   for at, route in routes {
     for leg, (toward, strength) in route {
       season[at / 3].cards[at % 3 * 2 + leg] = Card {
@@ -112,7 +110,7 @@ test "the longest list of clearings goes on under itself, within 80 columns" {
 }
 
 test "the longest sentences fit in 80 columns" {
-  certain = Forecast.blank().knowing(0, wet_east)
+  certain = Forecast.blank().knowing(0, to_estuary)
   expect rivals_react(new_game().board, certain, certain).ends_with("100% -> 100%.")
   expect rivals_react(new_game().board, certain, certain).size <= 80
 
@@ -121,9 +119,8 @@ test "the longest sentences fit in 80 columns" {
 }
 
 test "a rival that tells the truth is believed again, and only then is it mentioned" {
-  to_forest = Card { toward: :east, strength: 1, rains: true }
   bad = Week { cards: [to_forest; 7], seen_days: [2, 0, 1, 5] }
-  good = Week { ..bad, cards: [wet_east; 7] }
+  good = Week { ..bad, cards: [to_estuary; 7] }
   var game = Game.new([bad, bad, good, good]), last_lines = List<Text>()
   for week in 0..4 {
     if week > 0 { game.start_next_week() }
