@@ -1,16 +1,10 @@
 import ./cards { to_estuary, to_forest }
 import ./seeds { Census, PodSize }
+import ./stepping { burst_on, hold_all_week, hold_until, step }
 
 // It rains on the Estuary every day. You see Monday, and the rivals Wednesday, Thursday and Friday.
 fn wet_game() -> Game {
   Game.new([Week { cards: [to_estuary; 7], seen_days: [0, 2, 3, 4] }; 4])
-}
-
-// Everyone holds until the week is scored.
-fn hold_all_week(edit game: Game) {
-  while game.board.stage() is :turn(_) | :gust {
-    if game.board.stage() == :gust { _ = game.end_day() } else { game.play(:hold) }
-  }
 }
 
 test "the tree whose day comes soonest goes first, counting on from Sunday to Monday" {
@@ -38,43 +32,44 @@ test "seeds score again each week, and a pod that's held all week stays shut" {
 test "a pod that has burst is refused, and the turn isn't lost" {
   var game = wet_game()
   game.play(:burst(:large))
-  while game.board.stage() != :gust { game.play(:hold) }
-  _ = game.end_day()
-  while game.board.stage() != :turn(:you) { game.play(:hold) }
+  hold_until(edit game, :you, day: 1)
   expect game.play(:burst(:large)) fails board.NoSuchPod { size: :large }
   expect game.board.stage() == :turn(:you)
+}
+
+// The game at each stage of a season, in which the trees make these moves over and over. A move
+// that's refused becomes a hold.
+fn every_stage(seed: Int, moves: [Move]) -> List<Game> {
+  var game = Game.deal(seed), played = 0
+  var stages: List<Game> = [game]
+  while game.board.stage() != :game_over {
+    move = if moves.is_empty() { Move.hold } else { moves[played % moves.size] }
+    if game.board.stage() is :turn(_) { played += 1 }
+    step(edit game, move) catch _ { game.play(:hold) }
+    stages.push(game)
+  }
+
+  stages
 }
 
 test "whatever is played, the dealt weather comes and every seed is counted" (
   seed: Int,
   moves: List<Move>,
 ) {
-  var game = Game.deal(seed), played = 0
-  dealt = copy game.season
-  while game.board.stage() != :game_over {
+  dealt = Game.deal(seed).season
+  stages = every_stage(seed, moves)
+  expect stages.count(game => game.board.stage() is :turn(_)) == 4 * 7 * 4
+  for game in stages {
     week = dealt[game.board.week]
-    match game.board.stage() {
-      :turn(tree) => {
-        expect game.view(tree).card == week.cards[game.board.day_seen_by(tree)]
-        move = if moves.is_empty() { Move.hold } else { moves[played % moves.size] }
-        game.play(move) catch _ { game.play(:hold) }
-        played += 1
-      }
-      :gust => {
-        _ = game.end_day()
-        expect game.board.past_cards == week.cards[..game.board.past_cards.size]
-      }
-      else => {
-        expect game.board.crop.census().in_air == 0
-        game.start_next_week()
-      }
+    expect game.board.past_cards == week.cards[..game.board.past_cards.size]
+    if game.board.stage() is :turn(tree) {
+      expect game.view(tree).card == week.cards[game.board.day_seen_by(tree)]
     }
 
     Census { in_pods, in_air, on_ground, off_map } = game.board.crop.census()
     expect in_pods + in_air + on_ground + off_map == 160
+    if game.board.stage() is :next_week | :game_over { expect in_air == 0 }
   }
-
-  expect played == 4 * 7 * 4
 }
 
 test "each bit of the seed changes every week" (seed: Int) {
@@ -138,18 +133,6 @@ test "no two days of a season match more or less often than chance, and nor do i
   }
 }
 
-// Plays a week in which only this tree bursts. It uses up its pods from the smallest.
-fn burst_on(edit game: Game, burster: Tree, days: [Int]) {
-  while game.board.stage() is :turn(_) | :gust {
-    match game.board.stage() {
-      :turn(tree) if tree == burster and days.has(game.board.day) =>
-        game.play(:burst(game.board.ripe_pods(tree)[0]))
-      :turn(_) => game.play(:hold)
-      else => _ = game.end_day()
-    }
-  }
-}
-
 // A week in which the tree sees this card on this day. All other rain falls on the forest.
 fn week_showing(tree: Tree, day: weather.Day, card: Card) -> Week {
   var cards = [to_forest; 7]
@@ -185,25 +168,6 @@ test "a burst on a tree's own day is judged by that day's card, whatever the day
   }
 }
 
-test "the points due are what Sunday pays if all hold, unless that turns on an unseen card" (
-  seed: Int,
-  moves: List<Move>,
-) {
-  var game = Game.deal(seed), played = 0
-  while game.board.stage() != :game_over {
-    match game.board.stage() {
-      :turn(tree) => {
-        if tree == :you { check_points_due(game) }
-        move = if moves.is_empty() { Move.hold } else { moves[played % moves.size] }
-        game.play(move) catch _ { game.play(:hold) }
-        played += 1
-      }
-      :gust => _ = game.end_day()
-      else => game.start_next_week()
-    }
-  }
-}
-
 fn check_points_due(game: Game) {
   view = game.view(:you)
   due = Tree.all.map(tree => view.points_due(tree))
@@ -216,4 +180,13 @@ fn check_points_due(game: Game) {
   var ended = copy game
   hold_all_week(edit ended)
   expect due == Tree.all.map(tree => ended.board.score(tree) - game.board.score(tree))
+}
+
+test "the points due are what Sunday pays if all hold, unless that turns on an unseen card" (
+  seed: Int,
+  moves: List<Move>,
+) {
+  for game in every_stage(seed, moves) {
+    if game.board.stage() == :turn(:you) { check_points_due(game) }
+  }
 }

@@ -1,20 +1,18 @@
 import ./cards { to_estuary, to_forest }
 import ./game { Game }
+import ./stepping { burst_on, hold_until }
 import ./weather { Card, Day, Week }
 
-// A game with this card every day, in which everyone holds until it's the tree's turn on `day`.
 // You see Monday, Ceiba Tuesday, Randu Wednesday and Onyina Thursday.
-fn quiet_until(tree: Tree, day: Day, card: Card) -> Game {
-  var game = Game.new([Week { cards: [card; 7], seen_days: [0, 1, 2, 3] }; 4])
-  while not (game.board.day == day and game.board.stage() == :turn(tree)) {
-    if game.board.stage() == :gust { _ = game.end_day() } else { game.play(:hold) }
-  }
-
-  game
+fn with_every_day(card: Card) -> Game {
+  Game.new([Week { cards: [card; 7], seen_days: [0, 1, 2, 3] }; 4])
 }
 
+// What a tree does on this day, if every day has this card and everyone has held so far.
 fn move_on(day: Day, tree: Tree, card: Card) -> Move {
-  choose(quiet_until(tree, day, card).view(tree), Forecast.blank())
+  var game = with_every_day(card)
+  hold_until(edit game, tree, day)
+  choose(game.view(tree), Forecast.blank())
 }
 
 test "a rival bursts its largest pod into rain that it knows will reach a rich clearing" {
@@ -40,16 +38,8 @@ test "a rival waits for its good day, and gambles on the last one" {
 // It's Monday of week 2, and the trees see Monday to Thursday. In week 1 this tree burst a pod into
 // the forest, which was a bluff if it did so on its own day.
 fn after_a_wasted_pod(waster: Tree, is_bluff: Bool) -> Board {
-  var game = Game.new([Week { cards: [to_forest; 7], seen_days: [0, 1, 2, 3] }; 4])
-  day = if is_bluff { game.board.day_seen_by(waster) } else { 4 }
-  while game.board.stage() != :next_week {
-    match game.board.stage() {
-      :turn(tree) =>
-        game.play(if tree == waster and game.board.day == day { :burst(:small) } else { :hold })
-      else => _ = game.end_day()
-    }
-  }
-
+  var game = with_every_day(to_forest)
+  burst_on(edit game, waster, [if is_bluff { game.board.day_seen_by(waster) } else { 4 }])
   game.start_next_week()
   expect game.board.is_doubted(waster) == is_bluff
   game.board

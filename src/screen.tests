@@ -1,5 +1,7 @@
+import ./board { Move }
 import ./cards { dry_north, to_estuary, to_forest }
 import ./game { Game }
+import ./stepping { play_day }
 import ./weather { Week }
 
 expect [0.0, 0.004, 0.125, 0.996, 1.0].map(chance => percent(chance))
@@ -11,13 +13,8 @@ fn midweek() -> Game {
   var cards = [to_estuary; 7]
   cards[1] = dry_north
   var game = Game.new([Week { cards, seen_days: [2, 0, 1, 5] }; 4])
-  monday: [board.Move] = [:burst(:large), :hold, :hold, :burst(:large)]
-  tuesday: [board.Move] = [:burst(:medium), :hold, :hold, :hold]
-  for moves in [monday, tuesday] {
-    for move in moves { game.play(move) }
-    _ = game.end_day()
-  }
-
+  play_day(edit game, [:burst(:large), :hold, :hold, :burst(:large)])
+  play_day(edit game, [:burst(:medium), :hold, :hold, :hold])
   game
 }
 
@@ -51,11 +48,7 @@ test "the line of seeds that aren't counted fits in 80 columns with all of a wee
   }
 
   var game = Game.new([Week { cards, seen_days: [4, 0, 1, 5] }; 4])
-  for size in seeds.PodSize.all {
-    for _ in Tree.all { game.play(:burst(size)) }
-    _ = game.end_day()
-  }
-
+  for size in seeds.PodSize.all { play_day(edit game, [Move.burst(size); 4]) }
   line = "Not counted yet: 40 seeds in the air (You 10, Ceiba 10, Randu 10, Onyina 10)."
   expect uncounted_line(game.view(:you)) == line and line.size <= 80
 }
