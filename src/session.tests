@@ -1,4 +1,5 @@
 import random
+import /test/autoplay { Style }
 import ./cards { to_estuary, to_forest }
 import ./land { Clearing }
 import ./seeds
@@ -31,33 +32,11 @@ test "a rival follows your burst and not your hold, whatever your card really is
   expect shy.rival_move(:ceiba) == :hold
 }
 
-// Ways to play your seat: as a rival does, as one that reads nobody, or at random.
-type Style = reading | unreading | careless
-
-fn your_move(session: Session, style: Style, edit rng: random.Rng) -> Move {
-  pods = session.game.board.ripe_pods(:you)
-  match style {
-    :reading => session.rival_move(:you)
-    :unreading => rivals.choose(session.game.view(:you), Forecast.blank())
-    :careless => {
-      pick = rng.below(7 - session.game.board.day)
-      if pick < pods.size { :burst(pods[rng.below(pods.size)]) } else { :hold }
-    }
-  }
-}
-
 // How many of your seeds land in clearings in a first week. It fails if a rival ever makes a move
 // that's refused.
 fn seeds_landed(style: Style, seed: Int) -> Int {
   var session = Session.new(Game.deal(seed)), rng = random.new(-1 - seed)
-  while session.board().stage() != :next_week {
-    match session.board().stage() {
-      :turn(:you) => session.play_yours(your_move(session, style, edit rng))
-      :turn(rival) => _ = session.play_rival(rival)
-      else => _ = session.end_day()
-    }
-  }
-
+  autoplay.play_week(edit session, now => style.choose(now, edit rng))
   Clearing.all.sum(clearing => session.board().crop.seeds_in(clearing, :you))
 }
 
@@ -68,10 +47,8 @@ test "reading the others lands more seeds in clearings, and so does planning" {
   weeks = 300
   reading = List.filled_by(weeks, seed => seeds_landed(:reading, seed))
   for style in [Style.unreading, :careless] {
-    leads = List.filled_by(weeks, seed => F64(reading[seed] - seeds_landed(style, seed)))
-    mean = leads.sum() / F64(weeks)
-    error = (leads.sum(lead => (lead - mean).powi(2)) / F64(weeks * (weeks - 1))).sqrt()
-    expect mean > 2.0 * error
+    lead = autoplay.lead(reading, List.filled_by(weeks, seed => seeds_landed(style, seed)))
+    expect lead.mean > 2.0 * lead.error
   }
 }
 
@@ -87,22 +64,16 @@ fn reaches_a_clearing(cards: [Card]) -> Bool {
 // Your odds in a first week in which you hold, on each day that a believed rival has seen.
 fn clues_in_first_week(seed: Int) -> List<Clue> {
   var session = Session.new(Game.deal(seed)), shown = List<(weather.Day, F64)>()
-  while session.board().stage() != :next_week {
-    match session.board().stage() {
-      :turn(:you) => {
-        view = session.your_view()
-        today = view.board.day
-        seer = view.board.tree_that_saw(today)
-        if seer is some(rival) and rival != :you and not view.board.is_doubted(rival) {
-          shown.push((today, view.outlook(session.hunches).odds(today).clearings.sum()))
-        }
-
-        session.play_yours(:hold)
-      }
-      :turn(rival) => _ = session.play_rival(rival)
-      else => _ = session.end_day()
+  autoplay.play_week(edit session, now => {
+    view = now.your_view()
+    today = view.board.day
+    seer = view.board.tree_that_saw(today)
+    if seer is some(rival) and rival != :you and not view.board.is_doubted(rival) {
+      shown.push((today, view.outlook(now.hunches).odds(today).clearings.sum()))
     }
-  }
+
+    :hold
+  })
 
   cards = session.board().past_cards
   shown.map(((day, chance)) => Clue { chance, came_true: reaches_a_clearing(cards[day..]) })

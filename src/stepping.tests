@@ -1,4 +1,5 @@
-// Steps a game through its stages, for tests that choose every tree's moves.
+// Steps a game through its stages, for tests that choose every tree's moves. To have the rivals
+// choose their own, use test/autoplay.stet.
 import ./board { Move }
 import ./game { Game }
 import ./trees { Tree }

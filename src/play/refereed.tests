@@ -7,6 +7,7 @@ import /src/main { on_machine }
 import /src/referee
 import /src/session { Session }
 import /src/weather { Card }
+import /test/autoplay
 import ./transcripts { Typed, transcript, your_moves }
 
 fn for_referee(hunches: Forecast) -> referee.Hunches {
@@ -20,21 +21,15 @@ fn for_referee(hunches: Forecast) -> referee.Hunches {
 fn hunches_behind(printed: Str, seed: Int) -> List<referee.Hunches> {
   yours = your_moves(printed)
   var session = Session.new(Game.deal(seed)), found = List<referee.Hunches>(), played = 0
-  loop {
-    match session.board().stage() {
-      :turn(:you) => {
-        found.push(for_referee(session.hunches))
-        pods = session.board().ripe_pods(:you)
-        size = pods.first_where(size => yours[played].ends_with(" of {size.seeds}."))
-        session.play_yours(if size is some(burst) { :burst(burst) } else { :hold })
-        if not pods.is_empty() { played += 1 }
-      }
-      :turn(rival) => _ = session.play_rival(rival)
-      :gust => _ = session.end_day()
-      :next_week => session.start_next_week()
-      :game_over => return found
-    }
-  }
+  autoplay.play_season(edit session, now => {
+    found.push(for_referee(now.hunches))
+    pods = now.board().ripe_pods(:you)
+    size = pods.first_where(size => yours[played].ends_with(" of {size.seeds}."))
+    if not pods.is_empty() { played += 1 }
+    if size is some(burst) { :burst(burst) } else { :hold }
+  })
+
+  found
 }
 
 test "a referee agrees with every turn, map, chance, score and winner that's printed" (
