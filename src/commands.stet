@@ -2,7 +2,8 @@
 import ./board { Move }
 import ./seeds { PodSize }
 
-pub type Command = play(Move) | forecast | help | quit
+// `enter` is a line that's empty, or has only spaces and tabs. What it does is up to the prompt.
+pub type Command = enter | play(Move) | forecast | help | quit
 
 pub const help = """
   You and three rivals are kapok trees in one grove (@@). A season has four weeks.
@@ -53,21 +54,20 @@ fn burst(word: Str) -> Command? {
   :play(:burst(try PodSize.all.first_where(size => word == "{size.seeds}")))
 }
 
-// Whether a line is empty, or has only spaces and tabs.
-pub fn is_blank(line: [u8]) -> Bool { line.all(byte => byte is ' ' | '\t') }
-
 // Returns none for a line that isn't a command.
 pub fn parse(line: [u8]) -> Command? {
   // No line leaves the season but the word quit, in any capitals and with any blanks around it.
   claim if result == :quit { line.lower_ascii().trim() == "quit".bytes }
   claim if line.lower_ascii() == "quit".bytes { result == :quit }
 
-  // `words` skips some control keys, such as Ctrl-L, and a line with no words holds.
+  if line.all(byte => byte is ' ' | '\t') { return :enter }
+
+  // `words` would skip some control keys, such as Ctrl-L, as if they were spaces.
   if line.any(byte => byte < ' ' and byte != '\t') { return none }
 
   text = (try line.utf8()).lower_ascii()
   match text.words().list() {
-    [] | ["h" | "hold"] => :play(:hold)
+    ["h" | "hold"] => :play(:hold)
     ["f" | "forecast"] => :forecast
     ["?" | "help"] => :help
     ["quit"] => :quit

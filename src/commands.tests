@@ -1,4 +1,5 @@
-expect parse(each("", "  ", "h", "HOLD")) == :play(:hold)
+expect parse(each("", "  ")) == :enter
+expect parse(each("h", "HOLD")) == :play(:hold)
 expect parse(each("5", " 5\t", "b 5", "Burst  5")) == :play(:burst(:large))
 expect parse("2") == :play(:burst(:small)) and parse("3") == :play(:burst(:medium))
 expect parse(each("f", "F", "forecast", " FORECAST\t")) == :forecast
@@ -10,7 +11,7 @@ expect parse([0xff]) is none
 
 // Every command, in lower case and with one space between its words.
 const commands: List<(Text, Command)> = [
-  ("", :play(:hold)),
+  ("", :enter),
   ("h", :play(:hold)),
   ("hold", :play(:hold)),
   ("2", :play(:burst(:small))),

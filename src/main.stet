@@ -1,9 +1,10 @@
 // Plays one season at the terminal, a line at a time.
 import cli
 import io
-import ./board { Move }
+import ./board
 import ./commands
 import ./game { Game }
+import ./prompts { PlayerLeft }
 import ./screen
 import ./session { Session }
 import ./story
@@ -25,73 +26,18 @@ claim never uses Game.end_day except [Session.end_day]
 claim never uses Game.play except [Session.play_yours, Session.play_rival]
 claim never uses Session.play_yours except [your_turn]
 
-// The player has quit, or the input has ended.
-type PlayerLeft {}
-
-// Prints the prompt until the player types a move that's allowed. Any other move gets the refusal.
-// It's given the forecast as text, and no session, so that asking for one can't change the game.
-fn ask(
-  edit input: io.Reader,
-  prompt: Str,
-  allowed: [Move],
-  refusal: Str,
-  forecast: Str,
-  is_monday: Bool = false,
-) -> Move {
-  claim if succeeds { allowed.has(result) }
-
-  // The move is what the last line asked for, and no mistake ends the game.
-  claim if succeeds {
-    last io.Reader.read_line returned some(line)
-      and commands.parse(line) == :play(result)
-      and not (is_monday and commands.is_blank(line))
-  }
-
-  claim if fails PlayerLeft(_) {
-    last io.Reader.read_line returned none or last commands.parse returned some(:quit)
-  }
-
-  // Once a line has asked for a move that's allowed, no other is read. A blank line on
-  // Monday doesn't count.
-  claim before io.Reader.read_line {
-    every io.Reader.read_line returned typed {
-      not (typed is some(line)
-        and commands.parse(line) is some(:play(move))
-        and allowed.has(move)
-        and not (is_monday and commands.is_blank(line)))
-    }
-  }
-
-  loop {
-    Console.print(prompt)
-    line = input.read_line() else fail PlayerLeft {}
-    match commands.parse(line) {
-      _ if is_monday and commands.is_blank(line) => Console.print("On Monday, type h to hold.")
-      some(:play(move)) if allowed.has(move) => return move
-      some(:play(_)) => Console.print(refusal)
-      some(:forecast) => Console.print(forecast)
-      some(:help) => Console.print("\n{commands.help}\n")
-      some(:quit) => fail PlayerLeft {}
-      none => Console.print("That isn't a move. Type help for the rules, or quit.")
-    }
-  }
-}
-
 fn your_turn(edit session: Session, edit input: io.Reader) {
   require session.board().stage() == :turn(:you)
 
-  // You're offered all the moves that the game accepts, and no others.
+  // The prompt goes by the game's own board, so it takes just the moves that the game accepts.
   claim never fails board.NoSuchPod(_)
-  claim before ask(_, _, allowed, _, _, _) {
-    every move: Move {
-      allowed.has(move) == (old session).board().allows(:you, move)
-    }
-  }
+  claim before prompts.ask_for_move(board: offered) { identical(offered, (old session).board()) }
 
   // While you have a pod, you're asked once, and nothing is played for you but what you typed.
-  claim ask.calls.size <= 1
+  claim prompts.ask_for_move.calls.size <= 1
   claim before Session.play_yours(playing, move) {
-    last ask returned typed and typed == move or playing.board().ripe_pods(:you).is_empty()
+    last prompts.ask_for_move returned typed and typed == move
+      or playing.board().ripe_pods(:you).is_empty()
   }
 
   // An Enter that's left over from the prompt before can't play your Monday.
@@ -100,9 +46,6 @@ fn your_turn(edit session: Session, edit input: io.Reader) {
       last io.Reader.read_line returned some(line) and line.any(byte => byte is not ' ' | '\t')
     }
   }
-
-  // On the other six days, a blank line is taken like any other.
-  claim before ask(_, _, _, _, _, is_monday) { is_monday == ((old session).board().day == 0) }
 
   // Your odds and forecast are drawn from your own view and the rivals' hunches, and nothing else.
   claim before screen.position(shown, hunches) {
@@ -117,28 +60,16 @@ fn your_turn(edit session: Session, edit input: io.Reader) {
   claim before Session.play_yours(playing, _) { identical(playing, old session) }
 
   view = session.your_view()
-  today = view.board.day
-  pods = view.board.ripe_pods(:you)
-  if pods.is_empty() { return session.play_yours(:hold) }
+  if view.board.ripe_pods(:you).is_empty() { return session.play_yours(:hold) }
 
   Console.print("\n{screen.position(view, session.hunches)}\n")
-  sizes = story.listed(pods.map(size => "{size.seeds}"), "or")
-  prompt = "{screen.day_name(today)}: burst {sizes}, or hold (h)?"
-  moves = pods.map(size => Move.burst(size)) + [Move.hold]
   forecast = screen.forecast_table(view, session.hunches)
-  move = ask(
-    edit input,
-    prompt,
-    moves,
-    "You have no such pod to burst now.",
-    forecast,
-    is_monday: today == weather.monday,
-  )
+  move = prompts.ask_for_move(edit input, view.board, forecast)
 
   before = copy session.hunches
   Console.print(story.move_made(view.board, :you, move))
   session.play_yours(move)
-  if today == view.board.day_seen_by(:you) {
+  if view.board.day == view.board.day_seen_by(:you) {
     Console.print(story.rivals_react(view.board, before, session.hunches))
   }
 }
@@ -180,22 +111,13 @@ fn play_season(edit session: Session) uses Console, Stdin, files.read {
 
   // A season is played to its end, unless you type quit or the input ends.
   claim if succeeds { session.board().stage() == :game_over }
-  claim if fails PlayerLeft(_) {
-    last io.Reader.read_line returned none
-      or (last io.Reader.read_line returned some(line) and commands.parse(line) == :quit)
-  }
+  claim if fails PlayerLeft(_) { prompts.has_left() }
 
   var input = io.stdin()
   Console.print("WAITING FOR THE WIND\n\n{commands.help}")
   play_week(edit session, edit input)
   while session.board().stage() == :next_week {
-    _ = ask(
-      edit input,
-      "Press Enter for the next week.",
-      [:hold],
-      "No pod can burst between weeks.",
-      "There's no forecast between weeks.",
-    )
+    prompts.wait_for_next_week(edit input)
     session.start_next_week()
     play_week(edit session, edit input)
   }
