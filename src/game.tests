@@ -1,6 +1,6 @@
 import ./cards { to_estuary, to_forest }
 import ./seeds { Census, PodSize }
-import ./stepping { burst_on, hold_all_week, hold_until, step }
+import ./stepping { burst_on, every_stage, hold_all_week, hold_until }
 
 // It rains on the Estuary every day. You see Monday, and the rivals Wednesday, Thursday and Friday.
 fn wet_game() -> Game {
@@ -35,21 +35,6 @@ test "a pod that has burst is refused, and the turn isn't lost" {
   hold_until(edit game, :you, day: 1)
   expect game.play(:burst(:large)) fails board.NoSuchPod { size: :large }
   expect game.board.stage() == :turn(:you)
-}
-
-// The game at each stage of a season, in which the trees make these moves over and over. A move
-// that's refused becomes a hold.
-fn every_stage(seed: Int, moves: [Move]) -> List<Game> {
-  var game = Game.deal(seed), played = 0
-  var stages: List<Game> = [game]
-  while game.board.stage() != :game_over {
-    move = if moves.is_empty() { Move.hold } else { moves[played % moves.size] }
-    if game.board.stage() is :turn(_) { played += 1 }
-    step(edit game, move) catch _ { game.play(:hold) }
-    stages.push(game)
-  }
-
-  stages
 }
 
 test "whatever is played, the dealt weather comes and every seed is counted" (
@@ -165,28 +150,5 @@ test "a burst on a tree's own day is judged by that day's card, whatever the day
         expect Tree.all.all(other => game.board.is_doubted(other) == (other == tree and is_doubted))
       }
     }
-  }
-}
-
-fn check_points_due(game: Game) {
-  view = game.view(:you)
-  due = Tree.all.map(tree => view.points_due(tree))
-  sees_rain = game.board.day_seen_by(:you) == game.board.day and view.card.rains
-  if game.board.crop.census().in_air > 0 and not sees_rain {
-    expect due == Tree.all.map(tree => scoring.points(game.board.crop, tree))
-    return
-  }
-
-  var ended = copy game
-  hold_all_week(edit ended)
-  expect due == Tree.all.map(tree => ended.board.score(tree) - game.board.score(tree))
-}
-
-test "the points due are what Sunday pays if all hold, unless that turns on an unseen card" (
-  seed: Int,
-  moves: List<Move>,
-) {
-  for game in every_stage(seed, moves) {
-    if game.board.stage() == :turn(:you) { check_points_due(game) }
   }
 }

@@ -2,9 +2,9 @@
 // that's still to come, except the one in a tree's own View.
 import ./board { Board, Move }
 import ./forecast { Forecast }
-import ./game { View }
 import ./planning { Option }
 import ./trees { Tree }
+import ./view { View }
 
 // On the day that it has seen, a tree that bluffs would rather burst its small pod than hold.
 data Temper { patience: F64, bluffs: Bool = false }

@@ -1,11 +1,12 @@
 // Draws the map and the tables. It's given a Board or a View, so it has no hidden card to show.
 import ./board { Board }
 import ./forecast { Forecast, Odds }
-import ./game { View }
+import ./game
 import ./land { Clearing, Square }
 import ./scoring
 import ./seeds { Pod }
 import ./trees { Tree }
+import ./view { View }
 import ./weather { Card, Day, days_per_week }
 
 // No line that the game prints is wider than this.

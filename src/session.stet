@@ -2,9 +2,10 @@
 // is given, and it keeps the game to itself: it shows only your view, and picks each rival's move.
 import ./board { Board, Move, Turn }
 import ./forecast { Forecast }
-import ./game { Game, View }
+import ./game { Game }
 import ./rivals
 import ./trees { Tree }
+import ./view { View }
 import ./weather { Card }
 
 // It's unique so that nobody can play a copy ahead to see what the weather brings.

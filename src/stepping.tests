@@ -39,3 +39,18 @@ pub fn play_day(edit game: Game, moves: [Move]) {
   for move in moves { game.play(move) }
   _ = game.end_day()
 }
+
+// The game at each stage of a season, in which the trees make these moves over and over. A move
+// that's refused becomes a hold.
+pub fn every_stage(seed: Int, moves: [Move]) -> List<Game> {
+  var game = Game.deal(seed), played = 0
+  var stages: List<Game> = [game]
+  while game.board.stage() != :game_over {
+    move = if moves.is_empty() { Move.hold } else { moves[played % moves.size] }
+    if game.board.stage() is :turn(_) { played += 1 }
+    step(edit game, move) catch _ { game.play(:hold) }
+    stages.push(game)
+  }
+
+  stages
+}

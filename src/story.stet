@@ -1,12 +1,12 @@
 // Tells what happens, in sentences. Like the screen, it's never given a hidden card.
 import ./board { Board, Move }
 import ./forecast { Forecast }
-import ./game { View }
 import ./land { Square }
 import ./scoring
 import ./screen { day_name }
 import ./seeds { Place, Pod }
 import ./trees { Tree }
+import ./view { View }
 import ./weather { Card }
 
 // Such as "a, b or c".
