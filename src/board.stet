@@ -79,6 +79,8 @@ pub fn Board.new(seen_days: SeenDays) -> Board {
 
 pub fn Board.day_seen_by(self, tree: Tree) -> Day { @seen_days[Int(tree)] }
 
+pub fn Board.has_seen_todays_card(self, tree: Tree) -> Bool { @day_seen_by(tree) == @day }
+
 pub fn Board.tree_that_saw(self, day: Day) -> Tree? {
   Tree.all.first_where(tree => @day_seen_by(tree) == day)
 }
@@ -186,7 +188,7 @@ pub spec fn Board.is_doubted_after(self, tree: Tree, card: Card) -> Bool {
 // What today's card, as it's turned over, shows of the move that a tree has made today.
 pub fn Board.verdict(self, tree: Tree, card: Card) -> Verdict? {
   has_burst = @turns.any(turn => turn.day == @day and turn.tree == tree and turn.move != :hold)
-  if @day != @day_seen_by(tree) or not has_burst { return none }
+  if not @has_seen_todays_card(tree) or not has_burst { return none }
 
   :on_ground(square) = Place.in_air(land.grove).after(card) else return none
   if square.clearing() is not none { return :truth }

@@ -69,7 +69,7 @@ fn your_turn(edit session: Session, edit input: io.Reader) {
   before = copy session.hunches
   Console.print(story.move_made(view.board, :you, move))
   session.play_yours(move)
-  if view.board.day == view.board.day_seen_by(:you) {
+  if view.board.has_seen_todays_card(:you) {
     Console.print(story.rivals_react(view.board, before, session.hunches))
   }
 }

@@ -26,7 +26,7 @@ fn preferences(board: Board, tree: Tree, outlook: Forecast) -> List<Option> {
 
   Temper { patience, bluffs } = temper(tree)
   var options = planning.options(board, tree, outlook, patience)
-  if bluffs and board.day == board.day_seen_by(tree) {
+  if bluffs and board.has_seen_todays_card(tree) {
     holding = options[0].worth
     if edit options.first_where(option => option.move == :burst(:small)) is some(small) {
       small.worth = max(small.worth, holding + slack)

@@ -31,7 +31,7 @@ pub fn week_opens(view: View) -> Text {
 
 // Tells of a move that's about to be made.
 pub fn move_made(board: Board, tree: Tree, move: Move) -> Text {
-  is_in_the_know = tree != :you and board.day_seen_by(tree) == board.day
+  is_in_the_know = tree != :you and board.has_seen_todays_card(tree)
   who = if is_in_the_know { "{tree.title}, who has seen today's card," } else { "{tree.title}" }
   s = if tree == :you { "" } else { "s" }
   :burst(size) = move else return "{who} hold{s}."

@@ -13,31 +13,30 @@ pub fn View.outlook(self, hunches: Forecast) -> Forecast {
   hunches.knowing(@board.day_seen_by(@tree), @card)
 }
 
-// The seeds, as far ahead as a tree can follow them: through today's gust, if it has seen the card.
+// The seeds as the brackets on the "Scores:" line count them. Those in the air are followed down
+// only if the tree has seen today's card and it rains, since any other fall would give a card away.
 fn View.foreseen_crop(self) -> Crop {
   claim result.pods
-    == if @board.seen_days[Int(@tree)] == @board.day {
+    == if @board.seen_days[Int(@tree)] == @board.day and @card.rains {
       @board.crop.pods.map(pod => Pod { ..pod, place: pod.place.after(@card) })
     } else {
       @board.crop.pods
     }
 
   var crop = copy @board.crop
-  if @board.day == @board.day_seen_by(@tree) { crop.blow(@card) }
+  if @board.has_seen_todays_card(@tree) and @card.rains { crop.blow(@card) }
   crop
 }
 
-// What Sunday night will pay a tree if no more pods burst, as far as this view can tell. Seeds in
-// the air count only if its own card drops them today, since any other fall would give a card away.
+// What Sunday night will pay a tree if no more pods burst, as far as this view can tell.
 pub fn View.points_due(self, tree: Tree) -> Int {
   claim result == scoring.owed(@foreseen_crop(), tree)
-  claim 0 <= result <= 46
+  claim 0 <= result <= 46  // That's what the six clearings are worth.
 
   scoring.points(@foreseen_crop(), tree)
 }
 
-// The seeds that the points due leave out: all that are in the air, unless a tree's own card has
-// rain today.
+// The seeds that the points due leave out, since this view can't tell where they'll fall.
 pub fn View.uncounted_pods(self) -> List<Pod> {
   claim result.sum(pod => pod.size.seeds)
     == if @board.seen_days[Int(@tree)] == @board.day and @card.rains {
@@ -46,8 +45,7 @@ pub fn View.uncounted_pods(self) -> List<Pod> {
       @board.crop.census().in_air
     }
 
-  if @board.day == @board.day_seen_by(@tree) and @card.rains { return [] }
-  @board.crop.pods.filter(pod => pod.place is :in_air(_))
+  @foreseen_crop().pods.filter(pod => pod.place is :in_air(_))
 }
 
 pub proof fn points_due_never_top_what_the_map_is_worth(view: View) {
