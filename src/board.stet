@@ -43,7 +43,7 @@ pub type Board {
     0 <= score <= 46 * (@week + if @past_cards.size == 7 { 1 } else { 0 })
   }
 
-  // A standing changes only as a card is turned over, and then by that card and the public board.
+  // Who is doubted changes only as a card is turned over, by that card and the public board.
   claim every method {
     is_turned_over = @past_cards.size == (old @past_cards).size + 1
     every tree: Tree {

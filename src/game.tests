@@ -130,7 +130,7 @@ fn week_showing(tree: Tree, day: weather.Day, card: Card) -> Week {
 // By day, the most pods that a tree can have and still hold without wasting one.
 const most_pods_to_hold = [3, 3, 3, 3, 2, 1, 0]
 
-test "a burst on a tree's own day is judged by that day's card, whatever the day, pod or standing" {
+test "a burst on a tree's own day is judged by that day's card, on any day, doubted or not" {
   card = each(weather.deck)
   tree = each(Tree.you, Tree.randu)
   finds_clearing = (card.toward == :north) == (card.strength == 1)

@@ -2,7 +2,7 @@
 import ./board { Board, Move }
 import ./forecast { Forecast }
 import ./land { Clearing }
-import ./scoring { Standing }
+import ./scoring { Tally }
 import ./seeds { PodSize }
 import ./trees { Tree }
 import ./weather { days_per_week }
@@ -15,21 +15,21 @@ pub data Option { move: Move, worth: F64 }
 
 // A tree's prospects of holding a clearing, from 0 to 1. A lead counts for less while there are
 // still weeks in which to overturn it.
-fn prospects(standing: Standing, tree: Tree, week: seeds.WeekNumber) -> F64 {
+fn prospects(tally: Tally, tree: Tree, week: seeds.WeekNumber) -> F64 {
   nobody = 0.3  // The strength of the clearing's staying empty.
   safe_lead = 0.8 + 0.4 * F64(seeds.weeks_per_season - 1 - week)
-  strengths = standing.seeds.map(count => (F64(count) / safe_lead).exp() - 1.0)
+  strengths = tally.seeds.map(count => (F64(count) / safe_lead).exp() - 1.0)
   strengths[Int(tree)] / (strengths.sum() + nobody)
 }
 
 // What a pod of each size would gain if it landed in this clearing, along with `company`.
 fn gains_in(board: Board, tree: Tree, clearing: Clearing, company: [seeds.Pod]) -> List<F64> {
-  var standing = scoring.standing_in(board.crop, clearing)
-  for pod in company { standing.seeds[Int(pod.tree)] += pod.size.seeds }
+  var tally = scoring.tally_in(board.crop, clearing)
+  for pod in company { tally.seeds[Int(pod.tree)] += pod.size.seeds }
   PodSize.all.map(size => {
-    var landed = copy standing
+    var landed = copy tally
     landed.seeds[Int(tree)] += size.seeds
-    rise = prospects(landed, tree, board.week) - prospects(standing, tree, board.week)
+    rise = prospects(landed, tree, board.week) - prospects(tally, tree, board.week)
     rise * F64(clearing.worth)
   })
 }

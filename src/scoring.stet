@@ -4,27 +4,27 @@ import ./seeds { Crop }
 import ./trees { Tree }
 
 // How many seeds each tree has in one clearing.
-pub data Standing { seeds: [Size; trees.count] }
+pub data Tally { seeds: [Size; trees.count] }
 
-pub fn standing_in(crop: Crop, clearing: Clearing) -> Standing {
+pub fn tally_in(crop: Crop, clearing: Clearing) -> Tally {
   claim every tree: Tree { result.seeds[Int(tree)] == crop.landed(clearing, tree) }
 
-  var standing = Standing { seeds: [0; trees.count] }
-  for tree in Tree.all { standing.seeds[Int(tree)] = crop.seeds_in(clearing, tree) }
-  standing
+  var tally = Tally { seeds: [0; trees.count] }
+  for tree in Tree.all { tally.seeds[Int(tree)] = crop.seeds_in(clearing, tree) }
+  tally
 }
 
-pub fn Standing.seeds_of(self, tree: Tree) -> Size { @seeds[Int(tree)] }
+pub fn Tally.seeds_of(self, tree: Tree) -> Size { @seeds[Int(tree)] }
 
 // Nobody leads in an empty clearing, and several trees may in a tie.
-pub fn Standing.is_led_by(self, tree: Tree) -> Bool {
+pub fn Tally.is_led_by(self, tree: Tree) -> Bool {
   @seeds_of(tree) > 0 and @seeds.all(count => count <= @seeds_of(tree))
 }
 
-pub fn Standing.leaders(self) -> List<Tree> { Tree.all.filter(tree => @is_led_by(tree)) }
+pub fn Tally.leaders(self) -> List<Tree> { Tree.all.filter(tree => @is_led_by(tree)) }
 
 // What a clearing of this worth pays a tree. Leaders share it, rounded down.
-pub fn Standing.payout(self, tree: Tree, worth: Size) -> Size {
+pub fn Tally.payout(self, tree: Tree, worth: Size) -> Size {
   claim {
     most = max(max(@seeds[0], @seeds[1]), max(@seeds[2], @seeds[3]))
     has_most = most > 0 and @seeds[Int(tree)] == most
@@ -34,20 +34,15 @@ pub fn Standing.payout(self, tree: Tree, worth: Size) -> Size {
   if @is_led_by(tree) { worth / @leaders().size } else { 0 }
 }
 
-pub proof fn never_pays_more_than_its_worth(standing: Standing, worth: Size) {
-  claim standing.payout(:you, worth)
-      + standing.payout(:ceiba, worth)
-      + standing.payout(:randu, worth)
-      + standing.payout(:onyina, worth)
+pub proof fn never_pays_more_than_its_worth(tally: Tally, worth: Size) {
+  claim tally.payout(:you, worth)
+      + tally.payout(:ceiba, worth)
+      + tally.payout(:randu, worth)
+      + tally.payout(:onyina, worth)
     <= worth
 }
 
-pub proof fn more_seeds_never_cost_points(
-  fewer: Standing,
-  more: Standing,
-  tree: Tree,
-  worth: Size,
-) {
+pub proof fn more_seeds_never_cost_points(fewer: Tally, more: Tally, tree: Tree, worth: Size) {
   require fewer.seeds_of(tree) <= more.seeds_of(tree)
   require every other: Tree {
     other == tree or fewer.seeds_of(other) == more.seeds_of(other)
@@ -83,7 +78,7 @@ pub spec fn owed(crop: Crop, tree: Tree) -> Int {
 fn points_from(crop: Crop, clearing: Clearing, tree: Tree) -> Size {
   claim result == share(crop, clearing, clearing.worth, tree)
 
-  standing_in(crop, clearing).payout(tree, clearing.worth)
+  tally_in(crop, clearing).payout(tree, clearing.worth)
 }
 
 // What a tree would score if the week ended now.

@@ -2,7 +2,7 @@ import ./cards { to_estuary }
 import ./weather { Card }
 
 fn payouts(counts: [Size; 4], worth: Size) -> List<Size> {
-  Tree.all.map(tree => Standing { seeds: counts }.payout(tree, worth))
+  Tree.all.map(tree => Tally { seeds: counts }.payout(tree, worth))
 }
 
 expect payouts([0, 0, 0, 0], 10) == [0, 0, 0, 0]

@@ -31,7 +31,7 @@ fn short_card(card: Card) -> Text {
 
 // The initial of the tree that holds a clearing, or = for a tie.
 fn holder_mark(board: Board, clearing: Clearing) -> Str {
-  match scoring.standing_in(board.crop, clearing).leaders() {
+  match scoring.tally_in(board.crop, clearing).leaders() {
     [] => " "
     [tree] => tree.title[..1]
     else => "="
@@ -69,9 +69,9 @@ fn tree_columns(cell: fn(Tree) -> Text) -> Text {
 fn clearing_lines(board: Board, odds: Odds?) -> List<Text> {
   var rows: List<Text> = ["Clearing  Worth{tree_columns(tree => tree.title)}"]
   for clearing in Clearing.all {
-    standing = scoring.standing_in(board.crop, clearing)
+    tally = scoring.tally_in(board.crop, clearing)
     counts = tree_columns(tree => {
-      if standing.seeds_of(tree) == 0 { "." } else { "{standing.seeds_of(tree)}" }
+      if tally.seeds_of(tree) == 0 { "." } else { "{tally.seeds_of(tree)}" }
     })
 
     worth = "{clearing.worth}".pad_start(5)

@@ -112,10 +112,10 @@ fn wrap_list(label: Str, items: [Text]) -> List<Text> {
 
 fn score_lines(board: Board, tree: Tree) -> Text {
   held = land.Clearing.all.filter_map(clearing => {
-    standing = scoring.standing_in(board.crop, clearing)
-    if not standing.is_led_by(tree) { return none }
-    shared = if standing.leaders().size > 1 { " (tied)" } else { "" }
-    "{clearing.title} {standing.payout(tree, clearing.worth)}{shared}"
+    tally = scoring.tally_in(board.crop, clearing)
+    if not tally.is_led_by(tree) { return none }
+    shared = if tally.leaders().size > 1 { " (tied)" } else { "" }
+    "{clearing.title} {tally.payout(tree, clearing.worth)}{shared}"
   })
 
   total = "{board.score(tree)}".pad_start(5)
