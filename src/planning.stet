@@ -1,6 +1,6 @@
-// What each of a tree's moves is worth to it, in points a week, given a forecast.
+// What each of a tree's moves is worth to it, in points a week, given its outlook on the weather.
 import ./board { Board, Move }
-import ./forecast { Forecast }
+import ./hunches { Hunches, Odds }
 import ./land { Clearing }
 import ./scoring { Tally }
 import ./seeds { PodSize }
@@ -49,7 +49,7 @@ fn use_now(size: PodSize, pods: [PodSize], gains: [List<F64>]) -> F64 {
 // Lists a tree's moves: holding, and then each ripe pod from the smallest. `patience` multiplies
 // what later days promise. It plays best a little below 1, since other trees' pods will crowd those
 // days too.
-pub fn options(board: Board, tree: Tree, outlook: Forecast, patience: F64) -> List<Option> {
+pub fn options(board: Board, tree: Tree, outlook: Hunches, patience: F64) -> List<Option> {
   claim every option in result { board.allows(tree, option.move) }
 
   // Seeds that are above the grove now will land wherever a pod that bursts today does.
@@ -75,7 +75,7 @@ pub fn options(board: Board, tree: Tree, outlook: Forecast, patience: F64) -> Li
 }
 
 // Averages each size's gain over where it may land. `gains` is by clearing and then by size.
-fn expected_gains(odds: forecast.Odds, gains: [List<F64>], scale: F64) -> List<F64> {
+fn expected_gains(odds: Odds, gains: [List<F64>], scale: F64) -> List<F64> {
   PodSize.all.map(size => {
     scale * Clearing.all.sum(clearing => odds.of(clearing) * gains[Int(clearing)][Int(size)])
   })

@@ -1,7 +1,7 @@
 // How the computer trees read public play, and pick their moves. Nothing here is given any card
 // that's still to come, except the one in a tree's own View.
 import ./board { Board, Move }
-import ./forecast { Forecast }
+import ./hunches { Hunches }
 import ./planning { Option }
 import ./trees { Tree }
 import ./view { View }
@@ -21,7 +21,7 @@ table temper(tree: Tree) -> Temper {
 const slack = 0.25
 
 // How much a tree likes each of its moves.
-fn preferences(board: Board, tree: Tree, outlook: Forecast) -> List<Option> {
+fn preferences(board: Board, tree: Tree, outlook: Hunches) -> List<Option> {
   claim every option in result { board.allows(tree, option.move) }
 
   Temper { patience, bluffs } = temper(tree)
@@ -48,7 +48,7 @@ fn chance_of(move: Move, options: [Option]) -> F64 {
 
 // Updates the hunches, which are what anyone could guess from this week's public play, for a move
 // that's about to be made. A card grows likelier the better it would explain the move.
-pub fn read_move(hunches: Forecast, board: Board, tree: Tree, move: Move) -> Forecast {
+pub fn read_move(hunches: Hunches, board: Board, tree: Tree, move: Move) -> Hunches {
   claim if board.is_doubted(tree) { identical(result, hunches) }
 
   day = board.day_seen_by(tree)
@@ -59,7 +59,7 @@ pub fn read_move(hunches: Forecast, board: Board, tree: Tree, move: Move) -> For
   })
 }
 
-pub fn choose(view: View, hunches: Forecast) -> Move {
+pub fn choose(view: View, hunches: Hunches) -> Move {
   claim view.board.allows(view.tree, result)
 
   best = preferences(view.board, view.tree, view.outlook(hunches)).max_by(option => option.worth)

@@ -12,7 +12,7 @@ fn with_every_day(card: Card) -> Game {
 fn move_on(day: Day, tree: Tree, card: Card) -> Move {
   var game = with_every_day(card)
   hold_until(edit game, tree, day)
-  choose(game.view(tree), Forecast.blank())
+  choose(game.view(tree), Hunches.blank())
 }
 
 test "a rival bursts its largest pod into rain that it knows will reach a rich clearing" {
@@ -48,14 +48,14 @@ fn after_a_wasted_pod(waster: Tree, is_bluff: Bool) -> Board {
 test "a move on a tree's own day, or before it, changes the hunches only if that tree is believed" {
   tree = each(Tree.all)
   move = each(Move.hold, Move.burst(:large))
-  blank = Forecast.blank()
+  blank = Hunches.blank()
   expect read_move(blank, after_a_wasted_pod(tree, is_bluff: true), tree, move) == blank
   expect read_move(blank, after_a_wasted_pod(tree, is_bluff: false), tree, move) != blank
 }
 
 test "holding is worth less when the clue to come is a doubted tree's" {
   holding = [true, false].map(is_bluff => {
-    preferences(after_a_wasted_pod(:ceiba, is_bluff), :randu, Forecast.blank())[0].worth
+    preferences(after_a_wasted_pod(:ceiba, is_bluff), :randu, Hunches.blank())[0].worth
   })
 
   expect holding[0] < holding[1]
@@ -65,7 +65,7 @@ test "a doubted tree goes by the hunches, and waits for clues, just as a believe
   tree = each(Tree.ceiba, Tree.randu, Tree.onyina)
   weighed = [true, false].map(is_bluff => {
     board = after_a_wasted_pod(tree, is_bluff)
-    hunches = Forecast.blank().knowing(0, to_estuary)
+    hunches = Hunches.blank().knowing(0, to_estuary)
     preferences(board, tree, hunches)
   })
 

@@ -1,7 +1,7 @@
 // Draws the map and the tables. It's given a Board or a View, so it has no hidden card to show.
 import ./board { Board }
-import ./forecast { Forecast, Odds }
 import ./game
+import ./hunches { Hunches, Odds }
 import ./land { Clearing, Square }
 import ./scoring
 import ./seeds { Pod }
@@ -199,7 +199,7 @@ fn uncounted_line(view: View) -> Text? {
 }
 
 // What the player has to go on. The odds read the clues just as a rival does.
-pub fn position(view: View, hunches: Forecast) -> Text {
+pub fn position(view: View, hunches: Hunches) -> Text {
   odds = view.outlook(hunches).odds(view.board.day)
   warning = if uncounted_line(view) is some(line) { "{line}\n" } else { "" }
   "{map(view.board, odds)}\n{scores_line(view)}\n{warning}\n{calendar(view)}"
@@ -212,7 +212,7 @@ fn forecast_row(label: Str, any_clearing: Str, cell: fn(Clearing) -> Text) -> Te
 }
 
 // The odds of each clearing, for a pod that bursts today or on a later day of the week.
-pub fn forecast_table(view: View, hunches: Forecast) -> Text {
+pub fn forecast_table(view: View, hunches: Hunches) -> Text {
   outlook = view.outlook(hunches)
   var rows: List<Text> = [forecast_row("Burst on", "Any", clearing => clearing.title)]
   for day in view.board.day..days_per_week {
@@ -225,7 +225,7 @@ pub fn forecast_table(view: View, hunches: Forecast) -> Text {
 }
 
 // Whatever the cards that a tree hasn't seen, its position and its forecast look the same.
-pub proof fn hidden_cards_dont_show(a: game.Game, b: game.Game, tree: Tree, hunches: Forecast) {
+pub proof fn hidden_cards_dont_show(a: game.Game, b: game.Game, tree: Tree, hunches: Hunches) {
   require identical(a.board, b.board), a.view(tree).card == b.view(tree).card
 
   claim position(a.view(tree), hunches) == position(b.view(tree), hunches)

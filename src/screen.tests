@@ -19,7 +19,7 @@ fn midweek() -> Game {
 }
 
 test "the position shows the map, the odds, the scores and the week so far" {
-  expect position(midweek().view(:you), Forecast.blank()) == """
+  expect position(midweek().view(:you), Hunches.blank()) == """
     +------------- N -------------+  Clearing  Worth You Ceiba Randu Onyina  Odds
     |  ^^  ^^  a   a   ^^  b   b  |  a Anthill    10   .     .     .      .     -
     |  ^^  a   a  *^^  b   b   b  |  b Burn       12   .     .     .      .     -
@@ -60,13 +60,13 @@ test "the calendar shows a tree's own card before its day comes" {
 
 test "no hunch counts against the card that you've seen" {
   view = midweek().view(:you)
-  sure_of_a_dry_day = Forecast.blank().knowing(2, Card { toward: :west, strength: 1, rains: false })
-  expect position(view, sure_of_a_dry_day) == position(view, Forecast.blank())
-  expect forecast_table(view, sure_of_a_dry_day) == forecast_table(view, Forecast.blank())
+  sure_of_a_dry_day = Hunches.blank().knowing(2, Card { toward: :west, strength: 1, rains: false })
+  expect position(view, sure_of_a_dry_day) == position(view, Hunches.blank())
+  expect forecast_table(view, sure_of_a_dry_day) == forecast_table(view, Hunches.blank())
 }
 
 test "the forecast keeps its columns when a clearing is certain" {
-  expect forecast_table(midweek().view(:you), Forecast.blank()).lines()[..2] == [
+  expect forecast_table(midweek().view(:you), Hunches.blank()).lines()[..2] == [
     "Burst on   Anthill  Burn  Camp  Delta  Estuary  Ford   Any",
     "Wednesday        -     -     -      -     100%     -  100%",
   ]

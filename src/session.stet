@@ -1,19 +1,19 @@
 // A game, together with what the rivals have made of this week's play. It's all that the terminal
 // is given, and it keeps the game to itself: it shows only your view, and picks each rival's move.
 import ./board { Board, Move, Turn }
-import ./forecast { Forecast }
 import ./game { Game }
+import ./hunches { Hunches }
 import ./rivals
 import ./trees { Tree }
 import ./view { View }
 import ./weather { Card }
 
 // It's unique so that nobody can play a copy ahead to see what the weather brings.
-pub unique type Session { game: Game, pub readonly hunches: Forecast = Forecast.blank() }
+pub unique type Session { game: Game, pub readonly hunches: Hunches = Hunches.blank() }
   claim every method { @game.has_weather_of(old @game) }
 
 pub fn Session.new(game: Game) -> Session {
-  claim result.game == game and identical(result.hunches, Forecast.blank())
+  claim result.game == game and identical(result.hunches, Hunches.blank())
 
   Session { game }
 }
@@ -91,10 +91,10 @@ pub fn Session.end_day(edit self) -> Card {
 
 pub fn Session.start_next_week(edit self) {
   require @game.board.stage() == :next_week
-  claim identical(@hunches, Forecast.blank())
+  claim identical(@hunches, Hunches.blank())
 
   @game.start_next_week()
-  @hunches = Forecast.blank()
+  @hunches = Hunches.blank()
 }
 
 // Rivals don't peek: whatever the other cards are, the same public play and the same card of its

@@ -1,6 +1,6 @@
 // Tells what happens, in sentences. Like the screen, it's never given a hidden card.
 import ./board { Board, Move }
-import ./forecast { Forecast }
+import ./hunches { Hunches }
 import ./land { Square }
 import ./scoring
 import ./screen { day_name }
@@ -40,7 +40,7 @@ pub fn move_made(board: Board, tree: Tree, move: Move) -> Text {
 }
 
 // Tells the player what a move on their own day gave away.
-pub fn rivals_react(board: Board, before: Forecast, after: Forecast) -> Text {
+pub fn rivals_react(board: Board, before: Hunches, after: Hunches) -> Text {
   if board.is_doubted(:you) { return "The rivals doubt you, and read nothing into it." }
 
   was = screen.percent(before.odds(board.day).clearings.sum())

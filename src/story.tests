@@ -110,7 +110,7 @@ test "the longest list of clearings goes on under itself, within 80 columns" {
 }
 
 test "the longest sentences fit in 80 columns" {
-  certain = Forecast.blank().knowing(0, to_estuary)
+  certain = Hunches.blank().knowing(0, to_estuary)
   expect rivals_react(new_game().board, certain, certain).ends_with("100% -> 100%.")
   expect rivals_react(new_game().board, certain, certain).size <= 80
 

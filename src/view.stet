@@ -1,6 +1,6 @@
 // What one tree knows, and what it can work out from that. A view has no card but its tree's own.
 import ./board { Board }
-import ./forecast { Forecast }
+import ./hunches { Hunches }
 import ./scoring
 import ./seeds { Crop, Pod }
 import ./trees { Tree }
@@ -9,7 +9,7 @@ import ./weather { Card }
 pub data View { board: Board, tree: Tree, card: Card }
 
 // What a tree expects of the week: its own card on the day that it has seen, and else the hunches.
-pub fn View.outlook(self, hunches: Forecast) -> Forecast {
+pub fn View.outlook(self, hunches: Hunches) -> Hunches {
   hunches.knowing(@board.day_seen_by(@tree), @card)
 }
 

@@ -2,7 +2,7 @@
 // and so can't import a .tests file.
 import random
 import /src/board { Move }
-import /src/forecast { Forecast }
+import /src/hunches { Hunches }
 import /src/rivals
 import /src/session { Session }
 
@@ -33,7 +33,7 @@ pub fn Style.choose(self, session: Session, edit rng: random.Rng) -> Move {
   pods = session.board().ripe_pods(:you)
   match self {
     :reading => rivals.choose(session.your_view(), session.hunches)
-    :unreading => rivals.choose(session.your_view(), Forecast.blank())
+    :unreading => rivals.choose(session.your_view(), Hunches.blank())
     :careless => {
       pick = rng.below(7 - session.board().day)
       if pick < pods.size { :burst(pods[rng.below(pods.size)]) } else { :hold }

@@ -1,8 +1,8 @@
 // Has src/referee.tests follow whole seasons. The referee imports none of the game's code, so this
 // is what tells it the rivals' hunches.
 import server/scenarios { run_command }
-import /src/forecast { Forecast }
 import /src/game { Game }
+import /src/hunches { Hunches }
 import /src/main { on_machine }
 import /src/referee
 import /src/session { Session }
@@ -10,7 +10,7 @@ import /src/weather { Card }
 import /test/autoplay
 import ./transcripts { Typed, transcript, your_moves }
 
-fn for_referee(hunches: Forecast) -> referee.Hunches {
+fn for_referee(hunches: Hunches) -> referee.Hunches {
   hunches.days.map(chances => List.filled_by(weather.deck.size, at => {
     Card { toward, strength, rains } = weather.deck[at]
     (referee.Gust { dx: toward.dx * strength, dy: toward.dy * strength, rains }, chances[at])

@@ -4,19 +4,19 @@ import ./seeds { Crop }
 fn is_near(a: F64, b: F64, margin: F64 = 1e-9) -> Bool { (a - b).abs() <= margin }
 
 test "a blind burst on Sunday has one chance in eight of each clearing that's a gust away" {
-  expect Forecast.blank().odds(weather.sunday)
+  expect Hunches.blank().odds(weather.sunday)
     == Odds { clearings: [0.0, 0.0, 0.125, 0.125, 0.125, 0.125], forest: 0.5, off_map: 0.0 }
 }
 
 test "seeing rain makes that day's landing certain, and says nothing of later days" {
-  seen = Forecast.blank().knowing(2, Card { toward: :west, strength: 2, rains: true })
+  seen = Hunches.blank().knowing(2, Card { toward: :west, strength: 2, rains: true })
   expect seen.odds(2).of(:delta) == 1.0
-  expect seen.odds(3) == Forecast.blank().odds(3)
+  expect seen.odds(3) == Hunches.blank().odds(3)
 }
 
 test "the odds add up to 1" (seen_day: Day, card: Card, burst_day: Day) {
   if not weather.can_come(card, seen_day) { return }
-  odds = Forecast.blank().knowing(seen_day, card).odds(burst_day)
+  odds = Hunches.blank().knowing(seen_day, card).odds(burst_day)
   expect is_near(odds.clearings.sum() + odds.forest + odds.off_map, 1.0)
 }
 
@@ -31,7 +31,7 @@ test "the odds match what happens to real pods in dealt weeks" {
     lost += crop.census().off_map
   }
 
-  odds = Forecast.blank().odds(0)
+  odds = Hunches.blank().odds(0)
   for clearing in Clearing.all {
     expect is_near(odds.of(clearing), F64(landed[Int(clearing)]) / F64(2 * weeks), 0.015)
   }
