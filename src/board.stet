@@ -144,7 +144,7 @@ pub fn Board.stage(self) -> Stage {
 
   moved = @turns.count(turn => turn.day == @day)
   if moved == trees.count { return :gust }
-  :turn(trees.in_order[(Int(first_to_move(@seen_days, @day)) + moved) % trees.count])
+  :turn(Tree.all[(Int(first_to_move(@seen_days, @day)) + moved) % trees.count])
 }
 
 // Makes a move for the tree whose turn it is.

@@ -2,12 +2,10 @@
 
 pub const count = 4
 
+// Turns go round in this order.
 pub table Tree | title: Str {
   you          | "You"
   ceiba        | "Ceiba"
   randu        | "Randu"
   onyina       | "Onyina"
 }
-
-// The order that turns go round in.
-pub const in_order: [Tree; count] = [:you, :ceiba, :randu, :onyina]
