@@ -3,8 +3,8 @@ import ./board { Board }
 import ./game
 import ./hunches { Hunches, Odds }
 import ./land { Clearing, Square }
+import ./owners { owners }
 import ./scoring
-import ./seeds { Pod }
 import ./trees { Tree }
 import ./view { View }
 import ./weather { Card, Day, days_per_week }
@@ -145,6 +145,8 @@ pub fn calendar(view: View) -> Text {
 
 // A tree's score from the weeks that are over, and what it stands to be paid on Sunday night.
 fn score_entry(view: View, tree: Tree) -> Text {
+  // No week pays more than the 46 that the clearings are worth, so no score tops 4 * 46 = 184.
+  // `scores_line` relies on this to fit in 80 columns.
   claim result.size <= tree.title.size + " 184 (+46)".size
 
   "{tree.title} {view.board.score(tree)} (+{view.points_due(tree)})"
@@ -154,37 +156,6 @@ fn scores_line(view: View) -> Text {
   claim result.size <= 80
 
   "Scores: {Tree.all.map(tree => score_entry(view, tree)).join(", ")}"
-}
-
-fn seeds_of(pods: [Pod], tree: Tree) -> Size {
-  pods.sum(pod => if pod.tree == tree { pod.size.seeds } else { 0 })
-}
-
-fn owner_entry(tree: Tree, count: Size) -> Text {
-  claim if count < 100 { result.size <= tree.title.size + " 10".size }
-  claim if count < 1000 { result.size <= tree.title.size + " 100".size }
-
-  "{tree.title} {count}"
-}
-
-// Whose seeds these are, such as "You 2, Randu 5".
-pub fn owners(pods: [Pod]) -> Text {
-  claim if pods.sum(pod => pod.size.seeds) <= seeds.total_seeds {
-    result.size <= "You 100, Ceiba 10, Randu 10, Onyina 10".size
-  }
-
-  prove seeds_of(pods, :you)
-      + seeds_of(pods, :ceiba)
-      + seeds_of(pods, :randu)
-      + seeds_of(pods, :onyina)
-    == pods.sum(pod => pod.size.seeds)
-  var entries = List<Text>()
-  for tree in Tree.all {
-    count = seeds_of(pods, tree)
-    if count > 0 { entries.push(owner_entry(tree, count)) }
-  }
-
-  entries.join(", ")
 }
 
 fn uncounted_line(view: View) -> Text? {

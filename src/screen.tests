@@ -3,6 +3,7 @@ import ./cards { dry_north, to_estuary, to_forest }
 import ./game { Game }
 import ./stepping { play_day }
 import ./weather { Week }
+import ./seeds
 
 expect [0.0, 0.004, 0.125, 0.996, 1.0].map(chance => percent(chance))
   == ["-", "<1%", "13%", ">99%", "100%"]

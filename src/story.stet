@@ -2,6 +2,7 @@
 import ./board { Board, Move }
 import ./hunches { Hunches }
 import ./land { Square }
+import ./owners { owners }
 import ./scoring
 import ./screen { day_name }
 import ./seeds { Place, Pod }
@@ -61,7 +62,7 @@ fn fluff_line(pods: [Pod], place: Place) -> Text {
     :in_pod => panic("seeds never go back into a pod")
   }
 
-  "  {pods.sum(pod => pod.size.seeds)} seeds {fate} ({screen.owners(pods)})."
+  "  {pods.sum(pod => pod.size.seeds)} seeds {fate} ({owners(pods)})."
 }
 
 // Every bluff is called, but the truth is news only from a tree that was doubted.
