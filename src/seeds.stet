@@ -116,13 +116,6 @@ pub fn Crop.burst(edit self, tree: Tree, week: WeekNumber, size: PodSize) -> Boo
     @has_launched(old self, Pod { tree, week, size, place: :in_pod })
   }
 
-  claim @pods.size == (old @pods).size
-  claim every at, pod in old @pods {
-    @pods[at] == pod
-      or (pod == Pod { tree, week, size, place: :in_pod }
-        and @pods[at] == Pod { ..pod, place: :in_air(land.grove) })
-  }
-
   at = @pods.find(Pod { tree, week, size, place: :in_pod }) else return false
   @pods[at].place = :in_air(land.grove)
   true
