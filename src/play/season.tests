@@ -79,3 +79,14 @@ test "the top score wins the season, and trees that tie for it share it" with sc
       """)
   })
 }
+
+const readme: [u8] = embed "../../README.md"
+
+test "the example in README.md runs as it's shown" with scenarios {
+  on_machine(() => {
+    command = `printf 'h\nh\n5\nh\nf\n3\n' | tmp/main --seed 3 | `
+    below = readme.utf8()?.cut_text(command).1 else panic("it gives the command")
+    shown = below.split_text("```\n").list()[1]
+    expect transcript("h\nh\n5\nh\nf\n3\n").contains("\n\n{shown}\n-- Saturday --")
+  })
+}
